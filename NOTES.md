@@ -1,0 +1,23 @@
+# Notes
+
+## Open questions about the spec
+- **What if a lot's tests show no decline?** A level or rising line never crosses the threshold, so
+  the lot would never be flagged. It uses its species' default slope, and is marked "no decline".
+- **What if a lot has no tests at all?** There's nothing to start a default slope from. It's due in
+  the current month, and is marked "never tested".
+- **Is "no lot falls below threshold unflagged" meant to cover sampling error?** It's read as a rule
+  about rounding. The date comes from the best-fitting line, and not from a confidence bound, so a
+  lot that declines faster than its tests suggest can still cross before its date.
+- **How many tests are too few?** Tests on fewer than three different dates.
+- **What are temperature and moisture for?** They scale the speed of decline, by the Ellis-Roberts
+  viability equation. A test's row gives the conditions since the test before it.
+
+## Rules that must always hold
+1. A lot's date is the first of a month, and is never later than its fitted crossing.
+2. A lot whose latest test is below the threshold is flagged, whatever the fit says.
+3. Every lot that's due within the horizon is flagged.
+4. A lot with too few tests uses its species' default slope, and is marked as such.
+5. Every flagged lot is in exactly one message, which goes to its own curator and is sorted by date.
+6. No lot or message is lost silently: a bad row, or a mail that isn't accepted, is named and fails
+   the run.
+7. A dry run sends nothing, and no run sends a curator two messages.
