@@ -84,6 +84,8 @@ fn newton_step(samples: [Sample], line: Line) -> Line {
 // Returns a likelier line, by as much of Newton's step as helps, or none if `line` is the best.
 fn improve(samples: [Sample], line: Line) -> Line? {
   step = newton_step(samples, line)
+  if not step.slope.is_finite() { panic("samples of two ages pull on the line") }
+
   likelihood = log_likelihood(samples, line)
   var part = 1.0
   while samples.any(sample => (part * step.level_at(sample.age)).abs() > tolerance) {

@@ -1,0 +1,77 @@
+// Projects the day on which a lot's germination will cross the threshold.
+//
+// A lot's storage can change, so its decline is a straight line in *age* and not in time. Age is
+// counted from the first test, in years of storage in the species' reference conditions.
+import ./lots { Lot, Species, Test, Threshold }
+import ./probit { Line, Sample }
+
+const min_test_dates = 3
+const days_per_year = 365.25
+
+// A line that falls by fewer probits than this over all of its tests is level but for rounding.
+const min_decline = 1e-6
+
+// Where the slope came from. Both `too_few_tests` and `no_decline` mean the species' default.
+pub type Basis = fitted | too_few_tests | no_decline
+
+// `crossing` is in days since 1970, and may lie outside the calendar.
+pub data Projection { crossing: F64, basis: Basis }
+
+// The tests of one date, pooled. `speed` is the age gained on each day since the date before.
+data Observation { day: F64, speed: F64, sample: Sample }
+
+// Returns one observation for each date, in order. Where the tests of a date disagree about the
+// conditions, the harshest count.
+fn observe(tests: [Test], species: Species) -> List<Observation> {
+  var history = List<Observation>()
+  for date, replicates in tests.sorted_by(test => test.date).group_by(test => test.date) {
+    day = F64(date.day_number())
+    speeds = replicates.map(test => test.conditions.speed(species.reference, species.cw))
+    speed = (speeds.max() else panic("a date has a test")) / days_per_year
+    age = if history.last() is some(last) {
+      last.sample.age + (day - last.day) * speed
+    } else {
+      0.0
+    }
+
+    sample = Sample {
+      age,
+      germinated: replicates.sum(test => F64(test.germinated)),
+      dead: replicates.sum(test => F64(test.sown - test.germinated)),
+    }
+
+    history.push(Observation { day, speed, sample })
+  }
+
+  history
+}
+
+// Returns the day on which the lot has this age. The first conditions reach back before the first
+// test, and the last ones go on after the last.
+fn day_at_age(history: [Observation], age: F64) -> F64 {
+  anchor = history.first_where(each => each.sample.age >= age) else history[history.size - 1]
+  anchor.day + (age - anchor.sample.age) / anchor.speed
+}
+
+// Returns the line that falls from the latest tests at the species' default slope.
+fn default_line(latest: Sample, species: Species) -> Line {
+  Line { age: latest.age, level: latest.level(), slope: -species.default_slope }
+}
+
+fn decline(samples: [Sample], species: Species) -> (Line, Basis) {
+  latest = samples[samples.size - 1]
+  if samples.size < min_test_dates { return (default_line(latest, species), :too_few_tests) }
+
+  line = probit.fit(samples)
+  if -line.slope * latest.age >= min_decline { return (line, :fitted) }
+  (default_line(latest, species), :no_decline)
+}
+
+pub fn project(lot: Lot, threshold: Threshold) -> Projection {
+  require not lot.tests.is_empty()
+
+  history = observe(lot.tests, lot.species)
+  (line, basis) = decline(history.map(each => each.sample), lot.species)
+  age = line.age_at(probit.of_share(F64(threshold) / 100.0))
+  Projection { crossing: day_at_age(history, age), basis }
+}

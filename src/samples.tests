@@ -1,0 +1,18 @@
+// Lots and tests for the other modules' tests to use.
+import time { Date }
+import ./lots { Germinated, Lot, Species, Test }
+import ./storage { Conditions }
+
+pub const cold = Conditions { temperature: -20.0, moisture: 5.0 }
+
+pub fn date(text: Str) -> Date { Date.parse(text) else panic("that's a date") }
+
+// Returns a test of 100 seeds.
+pub fn tested(on: Str, germinated: Germinated, conditions: Conditions = cold) -> Test {
+  Test { date: date(on), sown: 100, germinated, conditions }
+}
+
+pub fn barley(take tests: List<Test>, id: Str = "L1", curator: Str = "ann@bank.test") -> Lot {
+  species = Species { name: "Hordeum vulgare", default_slope: 0.05, reference: cold, cw: 5.0 }
+  Lot { id, accession: "A1", species, curator, seeds_remaining: 1200, tests }
+}
