@@ -23,9 +23,14 @@ data Observation { day: F64, speed: F64, sample: Sample }
 // Returns one observation for each date, in order. Where the tests of a date disagree about the
 // conditions, the harshest count.
 fn observe(tests: [Test], species: Species) -> List<Observation> {
+  claim result.size <= tests.size
+
   var history = List<Observation>()
-  for date, replicates in tests.sorted_by(test => test.date).group_by(test => test.date) {
-    day = F64(date.day_number())
+  in_order = tests.sorted_by(test => test.date)
+  for at, replicates in in_order.chunks_by(test => test.date) {
+    invariant history.size == at
+
+    day = F64(replicates[0].date.day_number())
     speeds = replicates.map(test => test.conditions.speed(species.reference, species.cw))
     speed = (speeds.max() else panic("a date has a test")) / days_per_year
     age = if history.last() is some(last) {
@@ -59,6 +64,8 @@ fn default_line(latest: Sample, species: Species) -> Line {
 }
 
 fn decline(samples: [Sample], species: Species) -> (Line, Basis) {
+  claim (result.1 == :too_few_tests) == (samples.size < 3)
+
   latest = samples[samples.size - 1]
   if samples.size < min_test_dates { return (default_line(latest, species), :too_few_tests) }
 
@@ -69,6 +76,8 @@ fn decline(samples: [Sample], species: Species) -> (Line, Basis) {
 
 pub fn project(lot: Lot, threshold: Threshold) -> Projection {
   require not lot.tests.is_empty()
+
+  claim if lot.tests.size < 3 { result.basis == :too_few_tests }
 
   history = observe(lot.tests, lot.species)
   (line, basis) = decline(history.map(each => each.sample), lot.species)

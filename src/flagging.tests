@@ -1,0 +1,53 @@
+import ./samples { barley, date, tested }
+
+fn day(text: Str) -> F64 { F64(date(text).day_number()) }
+fn rounded(crossing: F64) -> Date { month_of(day_of(crossing)) }
+
+expect rounded(day("2030-03-01")) == date("2030-03-01")
+expect rounded(day("2030-03-01") - 0.001) == date("2030-02-01")
+expect rounded(day("2030-03-31") + 0.999) == date("2030-03-01")
+expect rounded(-0.5) == date("1969-12-01")
+expect rounded(F64.infinity()) == date("9999-12-01")
+expect rounded(-F64.infinity()) == date("0000-01-01")
+
+fn due(take tests: List<Test>, horizon_end: Str = "2029-01-07") -> Date? {
+  policy = Policy { today: date("2027-01-07"), horizon_end: date(horizon_end), threshold: 85 }
+  flag(barley(tests), policy)?.due
+}
+
+// The crossing is 12.168 years later, on 2032-03-17.
+test "a lot is flagged once the horizon reaches its month" {
+  expect due([tested("2020-01-15", 95)], "2032-02-29") is none
+  expect due([tested("2020-01-15", 95)], "2032-03-01") == date("2032-03-01")
+}
+
+test "a failed latest test flags a lot that the fit would leave for years" {
+  var tests = ["2000-01-01", "2010-01-01", "2020-01-01"].map(on => tested(on, 97))
+  for edit test in tests { test = Test { ..test, sown: 10_000, germinated: 9700 } }
+  tests.insert(0, tested("2026-06-15", 84))
+  expect project(barley(tests), 85).crossing > day("2100-01-01")
+  expect due(tests) == date("2026-06-01")
+}
+
+test "one failed replicate on the latest date is enough" {
+  failed = tested("2026-06-15", 84)
+  passed = tested("2026-06-15", 100)
+  expect due([failed, passed]) == date("2026-06-01")
+  expect due([passed, failed]) == date("2026-06-01")
+}
+
+test "a failed test that a later one overturned doesn't flag the lot" {
+  expect due([tested("2026-06-15", 98), tested("2026-01-15", 60)]) is none
+}
+
+test "a test exactly at the threshold isn't below it, but is the crossing" {
+  expect not is_below(tested("2026-06-01", 85), 85)
+  expect due([tested("2026-06-01", 85)]) == date("2026-06-01")
+}
+
+// 80% is 0.8416 probits, which is 3.896 years of the default slope below 85%.
+test "a crossing before the failed test is the date" {
+  expect due([tested("2026-06-15", 80)]) == date("2022-07-01")
+}
+
+test "a lot that was never tested is due now" { expect due([]) == date("2027-01-01") }
