@@ -1,0 +1,54 @@
+// Shares the flagged lots out among their curators.
+import ./flagging { Policy, Reminder, flag, needs_regrowing }
+import ./lots { Lot }
+
+pub data Message { curator: Text, reminders: List<Reminder> }
+
+spec fn Message.lists(self, lot: Lot) -> Bool {
+  any reminder in @reminders { identical(reminder.lot, lot) }
+}
+
+// Whether the message has some lots, which are all its curator's and are in order of date.
+spec fn Message.is_well_formed(self) -> Bool {
+  @reminders.size > 0
+    and (every reminder in @reminders { reminder.lot.curator == @curator })
+    and every i in 1..@reminders.size { @reminders[i - 1].due <= @reminders[i].due }
+}
+
+pub spec fn have_distinct_curators(messages: [Message]) -> Bool {
+  every i in 0..messages.size {
+    every j in 0..i { messages[i].curator != messages[j].curator }
+  }
+}
+
+fn share_out(reminders: [Reminder]) -> List<Message> {
+  claim have_distinct_curators(result)
+  claim every message in result { message.is_well_formed() }
+  claim every reminder in reminders {
+    any message in result { message.lists(reminder.lot) }
+  }
+
+  // A curator gets each of their reminders once, as it was made.
+  claim every message in result {
+    is_permutation(message.reminders, reminders.filter(each => each.lot.curator == message.curator))
+  }
+
+  groups = reminders.group_by(reminder => reminder.lot.curator)
+  groups.map((curator, own) => Message { curator, reminders: own.sorted_by(each => each.due) })
+}
+
+// Returns a message for each curator who has a flagged lot. Curators, and lots with the same date,
+// are in the order of `lots`.
+pub fn plan(lots: [Lot], policy: Policy) -> List<Message> {
+  // Together these say that a lot that needs regrowing is in exactly one message, its curator's.
+  claim every lot in lots {
+    if needs_regrowing(lot, policy) {
+      any message in result { message.lists(lot) }
+    }
+  }
+
+  claim every message in result { message.is_well_formed() }
+  claim have_distinct_curators(result)
+
+  share_out(lots.filter_map(lot => flag(lot, policy)))
+}
