@@ -1,0 +1,148 @@
+// Reads the species, lots and tests from CSV. A file with any bad row is refused, since skipping
+// the row could hide a lot's decline.
+import csv
+import smtp
+import time { Date }
+import unicode
+import ./lots { Germinated, Lot, ProbitsPerYear, Sown, Species, Test }
+import ./storage { Celsius, Conditions, MoistureConstant, MoisturePercent }
+
+// Everything that's wrong with a file.
+pub data BadFile { problems: List<Text> }
+
+data BadRow { reason: Text }
+
+type Name = Text where not it.is_blank(), "can't be blank"
+
+const typical_cw = 5.0
+
+data SpeciesRow {
+  species: Name,
+  default_slope: ProbitsPerYear,
+  temperature: Celsius,
+  moisture: MoisturePercent,
+  cw: MoistureConstant?,
+}
+
+data LotRow { lot: Name, accession: Name, species: Name, curator: Name, seeds_remaining: Size }
+
+data TestRow {
+  lot: Name,
+  date: Date,
+  sown: Sown,
+  germinated: Germinated,
+  temperature: Celsius,
+  moisture: MoisturePercent,
+}
+
+SpeciesRow is csv.Csv
+LotRow is csv.Csv
+TestRow is csv.Csv
+
+const optional_columns: [Str] = ["cw"]
+
+fn open<Row: csv.Csv>(text: Str) -> csv.Reader {
+  var reader = csv.named_reader(text, ',')
+  reader.rename_columns(name => name.trim().lower_ascii())
+  missing = csv.column_names<Row>()
+    .filter(name => not reader.names.has(name) and not optional_columns.has(name))
+  if not missing.is_empty() {
+    fail BadFile { problems: missing.map(name => "there's no column named {name}") }
+  }
+
+  reader
+}
+
+// Passes each row to `add`, carries on past bad ones, and then fails if there were any.
+fn each_row<Row: csv.Csv + Owned>(text: Str, add: fn(Row) fails BadRow) {
+  options = csv.RecordOptions { allow_missing: optional_columns, trim_cells: true }
+  var problems = List<Text>()
+  {
+    var reader = open<Row>(text)
+    while reader.next() {
+      if reader.row.all(cell => cell.is_blank()) { continue }
+      add(reader.decode<Row>(options)) catch e {
+        problems.push(match e {
+          csv.RecordError(cell) => "line {cell.line}: {cell.column} {cell.message}"
+          BadRow(row) => "line {reader.line}: {row.reason}"
+        })
+      }
+    }
+  } catch csv.ParseError(e) {
+    problems.push("line {e.line}: {e.kind.message()}")
+  }
+
+  if not problems.is_empty() { fail BadFile { problems } }
+}
+
+// Species are keyed by `unicode.name_key`, and lots by their ids.
+pub type Inventory { species: Map<Text, Species> = Map(), lots: Map<Text, Lot> = Map() }
+
+pub fn Inventory.new() -> Inventory { Inventory {} }
+
+pub fn Inventory.all_lots(self) -> List<Lot> { @lots.values() }
+
+pub fn Inventory.read_species(edit self, text: Str) {
+  each_row<SpeciesRow>(text, row => @add_species(row))
+}
+
+// Call this after `read_species`.
+pub fn Inventory.read_lots(edit self, text: Str) {
+  each_row<LotRow>(text, row => @add_lot(row))
+
+  // An export that came out empty mustn't pass for a bank with nothing due.
+  if @lots.is_empty() { fail BadFile { problems: ["there are no lots"] } }
+}
+
+// Call this after `read_lots`, once for each file of tests.
+pub fn Inventory.read_tests(edit self, text: Str, today: Date) {
+  each_row<TestRow>(text, row => @add_test(row, today))
+}
+
+fn Inventory.add_species(edit self, row: SpeciesRow) {
+  key = unicode.name_key(row.species)
+  if @species.has(key) {
+    fail BadRow { reason: "species {row.species} is listed twice" }
+  }
+
+  @species[key] = Species {
+    name: row.species,
+    default_slope: row.default_slope,
+    reference: Conditions { temperature: row.temperature, moisture: row.moisture },
+    cw: row.cw else typical_cw,
+  }
+}
+
+fn Inventory.add_lot(edit self, row: LotRow) {
+  if @lots.has(row.lot) { fail BadRow { reason: "lot {row.lot} is listed twice" } }
+  species = @species.get(unicode.name_key(row.species))
+    else fail BadRow { reason: "species {row.species} isn't in the species file" }
+  curator = row.curator.lower_ascii()
+  if smtp.Address.parse(curator) is none {
+    fail BadRow { reason: "curator {row.curator} isn't one email address" }
+  }
+
+  @lots[row.lot] = Lot {
+    id: row.lot,
+    accession: row.accession,
+    species,
+    curator,
+    seeds_remaining: row.seeds_remaining,
+    tests: [],
+  }
+}
+
+fn Inventory.add_test(edit self, row: TestRow, today: Date) {
+  edit lot = @lots.get(row.lot) else fail BadRow { reason: "lot {row.lot} isn't in the lots file" }
+  if row.germinated > row.sown {
+    fail BadRow { reason: "{row.germinated} seeds germinated, but only {row.sown} were sown" }
+  }
+
+  // A mistyped year would otherwise hide the test that's really the latest.
+  if row.date > today {
+    fail BadRow { reason: "the test's date, {row.date}, is in the future" }
+  }
+
+  conditions = Conditions { temperature: row.temperature, moisture: row.moisture }
+  lot.tests.push(Test { date: row.date, sown: row.sown, germinated: row.germinated, conditions })
+}

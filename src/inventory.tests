@@ -1,0 +1,94 @@
+import ./samples { barley, date, tested }
+
+const species_file = "species,default_slope,temperature,moisture\nHordeum vulgare,0.05,-20,5\n"
+const lots_header = "lot,accession,species,curator,seeds_remaining\n"
+const lots_file = lots_header + "L1,A1,Hordeum vulgare,ann@bank.test,1200\n"
+const tests_header = "lot,date,sown,germinated,temperature,moisture\n"
+
+fn read(species: Str = species_file, lots: Str = lots_file, tests: Str = "") -> List<Lot> {
+  var inventory = Inventory.new()
+  inventory.read_species(species)
+  inventory.read_lots(lots)
+  inventory.read_tests(tests_header + tests, date("2027-01-07"))
+  inventory.all_lots()
+}
+
+fn problems(species: Str = species_file, lots: Str = lots_file, tests: Str = "") -> Text {
+  _ = read(species, lots, tests) catch e { return e.problems.join("\n") }
+  ""
+}
+
+test "the three files are joined into lots" {
+  expect read(tests: "L1,2027-01-07,100,90,-20,5\nL1,2001-02-03,100,99,-20.0,5.0\n")
+    == [barley([tested("2027-01-07", 90), tested("2001-02-03", 99)])]
+}
+
+test "a spreadsheet's export is read, whatever its case, spaces and other columns" {
+  lots = "\u{feff}Shelf, Curator ,Lot,Accession,Species,Seeds_Remaining\r\n"
+    + "\"4, top\",Ann@Bank.Test, L1 ,A1,hordeum VULGARE,1200\r\n,,,,,\r\n"
+  expect read(lots: lots) == [barley([])]
+}
+
+test "a species may give its own moisture constant" {
+  (cell, cw) = each(("3.5", 3.5), ("", 5.0))
+  species = "species,default_slope,temperature,moisture,CW\nHordeum vulgare,0.05,-20,5,{cell}\n"
+  expect read(species: species)[0].species.cw == cw
+}
+
+test "every bad species is named" {
+  rows = "HORDEUM vulgare,0.1,-20,5\nZea mays,-0.1,-20,5\n"
+  expect problems(species: species_file + rows) == """
+    line 3: species HORDEUM vulgare is listed twice
+    line 4: default_slope must be more than 0.0 and at most 1000.0
+    """
+}
+
+test "every bad lot is named" {
+  rows = """
+    L1,A2,Hordeum vulgare,bo@bank.test,5
+    L2,A2,Zea mays,bo@bank.test,5
+    L3,A2,Hordeum vulgare,"bo@bank.test, cy@bank.test",5
+    L4,A2,Hordeum vulgare,,5
+    L5,A2,Hordeum vulgare,bo@bank.test,-1
+    """
+  expect problems(lots: lots_file + rows) == """
+    line 3: lot L1 is listed twice
+    line 4: species Zea mays isn't in the species file
+    line 5: curator bo@bank.test, cy@bank.test isn't one email address
+    line 6: curator can't be blank
+    line 7: seeds_remaining must be at least 0, and not too large
+    """
+}
+
+test "every bad test is named" {
+  rows = """
+    L2,2020-01-01,100,90,-20,5
+    L1,2020-01-01,50,51,-20,5
+    L1,2027-01-08,100,90,-20,5
+    L1,2020-02-30,100,90,-20,5
+    L1,2020-01-01,0,0,-20,5
+    L1,2020-01-01,100,90,NaN,5
+    L1,2020-01-01,100,90,-20,101
+    L1,2020-01-01,100
+    """
+  expect problems(tests: rows) == """
+    line 2: lot L2 isn't in the lots file
+    line 3: 51 seeds germinated, but only 50 were sown
+    line 4: the test's date, 2027-01-08, is in the future
+    line 5: date must be a date, such as 2026-01-02
+    line 6: sown must be 1 to 1000000
+    line 7: temperature must be -273.15 to 100.0
+    line 8: moisture must be 0.0 to 100.0
+    line 9: a row has a different number of cells than the header
+    """
+}
+
+test "a missing column is named once" {
+  lots = "lot,accession,species,curator\nL1,A,Zea mays,a@b.test\nL2,A,Zea mays,a@b.test\n"
+  expect problems(lots: lots) == "there's no column named seeds_remaining"
+}
+
+test "a file with no lots is refused" {
+  expect problems(lots: lots_header) == "there are no lots"
+  expect problems(lots: "").starts_with("there's no column named lot\n")
+}
