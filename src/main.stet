@@ -1,32 +1,41 @@
 import cli
 import io
+import smtp
 import system
 import time { Date }
 import zone
+import server/mail
+import ./delivery { Mailer }
 import ./flagging { Policy }
 import ./inventory { BadFile, Inventory }
 import ./letter
 import ./lots { Lot, Threshold }
 import ./messages { Message }
 
+claim never uses network except [mail.send]
+
 type Months = Int where it >= 0
 type TestFiles = List<cli.File> where it.size > 0, "is required"
 
 // Emails each curator the seed lots that are due for regrowing.
 data Options {
-  species: cli.File,          // CSV of each species' default slope
-  lots: cli.File,             // CSV of the lots and their curators
-  tests: TestFiles,           // CSV of germination tests
+  species: cli.File,  // CSV of each species' default slope
+  lots: cli.File,  // CSV of the lots and their curators
+  tests: TestFiles,  // CSV of germination tests
   threshold: Threshold = 85,  // the germination below which a lot is regrown
-  horizon: Months = 24,       // how far ahead to plan
-  today: Date?,               // plan as of this date
+  horizon: Months = 24,  // how far ahead to plan
+  today: Date?,  // plan as of this date
+  sender: Text?,  // who the mail is from. It goes through the relay at $SMTP, a HOST:PORT
+  no_tls: Bool,  // for a relay on this machine that has no TLS
+  dry_run: Bool,  // print the messages, and send nothing
 }
 
 Options is cli.Cli {
   tests as "TESTS",
   threshold as "--threshold PERCENT",
   horizon as "--horizon MONTHS",
-  today as "--today DATE"
+  today as "--today DATE",
+  sender as "--from ADDRESS"
 }
 
 // The reasons why the run can't start.
@@ -68,11 +77,47 @@ fn print_message(message: Message, policy: Policy) {
   Console.print(letter.body(message, policy))
 }
 
+fn open_mailer(options: Options) -> Mailer {
+  given = options.sender else fail refusal("--from is required, unless this is a --dry-run")
+  sender = smtp.Address.parse(given) else fail refusal("--from isn't an email address")
+  Mailer.from_env(sender, options.no_tls) catch e { fail refusal("{e}") }
+}
+
+// Tries every message, even after a failure, and returns whether the relay accepted them all.
+fn send_all(mailer: Mailer, planned: [Message], policy: Policy) -> Bool {
+  claim Mailer.send.calls.size == planned.size
+  claim if result {
+    not Mailer.send returned :not_sent(_) and not Mailer.send returned :unconfirmed
+  }
+
+  var all_sent = true
+  for message in planned {
+    what = "{letter.lot_count(message)} to {message.curator}"
+    outcome = mailer.send(message, policy)
+    match outcome {
+      :sent => Console.print("Sent {what}.")
+      :not_sent(reason) => complain("couldn't send {what}: {reason}")
+      :unconfirmed => complain("may not have sent {what}: the relay didn't confirm it")
+    }
+
+    if outcome != :sent { all_sent = false }
+  }
+
+  all_sent
+}
+
 fn run(options: Options) -> u8 {
+  claim if options.dry_run { mail.send never called }
+
   policy = read_policy(options)
   planned = messages.plan(read_lots(options, policy.today), policy)
+  if options.dry_run {
+    for message in planned { print_message(message, policy) }
+  } else if not send_all(open_mailer(options), planned, policy) {
+    return 1
+  }
+
   if planned.is_empty() { Console.print("No lots are due by {policy.horizon_end}.") }
-  for message in planned { print_message(message, policy) }
   0
 }
 

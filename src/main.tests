@@ -1,37 +1,46 @@
 // These tests run the real main on a simulated machine.
-import server/scenarios { CommandResult, run_command, write_file }
+import server/scenarios {
+  CommandResult, checkpoint, mail_relay_address, run_command, set_peer, set_peer_behavior, Behavior,
+  write_file,
+}
 
 const species_csv: [u8] = embed "../example/species.csv"
 const lots_csv: [u8] = embed "../example/lots.csv"
 const tests_csv: [u8] = embed "../example/tests.csv"
 const expected_messages: [u8] = embed "../example/messages.txt"
 
+const curators: [Str] = ["ann@bank.example", "bo@bank.example"]
 const tests_header = "lot,date,sown,germinated,temperature,moisture\n"
 
 fn with_bank(scene: fn()) {
   files: [(Str, [u8])] = [("species", species_csv), ("lots", lots_csv), ("tests", tests_csv)]
-  scenarios.run(main, autostart: false, files: files, scene)
+  settings: [Str] = ["SMTP={mail_relay_address("smtp")}"]
+  scenarios.run(main, autostart: false, settings: settings, files: files, scene)
 }
 
 fn regrow(arguments: Str = "") -> CommandResult {
   run_command("--species species --lots lots --today 2027-01-07 tests {arguments}")
 }
 
+fn preview(arguments: Str = "") -> CommandResult { regrow("--dry-run {arguments}") }
+
+fn send(arguments: Str = "") -> CommandResult { regrow("--from seeds@bank.example {arguments}") }
+
 fn refused(stderr: Str) -> CommandResult { CommandResult { exit_code: 2, stderr } }
 
 test "prints the example's messages" with scenarios {
   with_bank(() => {
-    expect regrow() == CommandResult { stdout: expected_messages.utf8_lossy() }
+    expect preview() == CommandResult { stdout: expected_messages.utf8_lossy() }
   })
 }
 
 test "the horizon and the threshold decide what's due" with scenarios {
   with_bank(() => {
-    expect regrow("--horizon 11").stdout.contains("B-101")
-    expect not regrow("--horizon 10").stdout.contains("B-101")
+    expect preview("--horizon 11").stdout.contains("B-101")
+    expect not preview("--horizon 10").stdout.contains("B-101")
 
     write_file("more", tests_header + "L-202,2026-01-01,100,99,-18,5\n")
-    expect regrow("more --threshold 50")
+    expect preview("more --threshold 50")
       == CommandResult { stdout: "No lots are due by 2029-01-07.\n" }
   })
 }
@@ -39,7 +48,7 @@ test "the horizon and the threshold decide what's due" with scenarios {
 test "today comes from the clock" with scenarios {
   with_bank(() => {
     write_file("tests", tests_header)
-    printed = run_command("--species species --lots lots tests").stdout
+    printed = run_command("--species species --lots lots --dry-run tests").stdout
     expect printed.contains("As of {time.date(Clock.now())},")
   })
 }
@@ -47,22 +56,102 @@ test "today comes from the clock" with scenarios {
 test "a lot's name can't add a line to the table" with scenarios {
   with_bank(() => {
     write_file("lots", lots_csv.utf8_lossy() + "\"X\nY\",A,Allium cepa,bo@bank.example,1\n")
-    expect regrow().stdout.contains("2027-01-01  X\u{fffd}Y ")
+    expect preview().stdout.contains("2027-01-01  X\u{fffd}Y ")
   })
 }
 
 test "bad input is refused" with scenarios {
   with_bank(() => {
-    expect regrow("more") == refused("regrow: more: no such file or folder\n")
-    expect regrow("--horizon 9223372036854775807")
+    expect preview("more") == refused("regrow: more: no such file or folder\n")
+    expect preview("--horizon 9223372036854775807")
       == refused("regrow: --horizon goes past the year 9999\n")
-    expect regrow("--threshold 100").exit_code == 2
-    expect run_command("--species species --lots lots").exit_code == 2
+    expect preview("--threshold 100").exit_code == 2
+    expect run_command("--species species --lots lots --dry-run").exit_code == 2
 
     write_file("more", tests_header + "X,2026-01-01,9,9,-18,5\nL-202,2026-01-01,9,10,-18,5\n")
-    expect regrow("more") == refused(
+    expect preview("more") == refused(
       "regrow: more: line 2: lot X isn't in the lots file\n"
         + "regrow: more: line 3: 10 seeds germinated, but only 9 were sown\n"
     )
+  })
+}
+
+test "each curator is sent the message that a dry run prints" with scenarios {
+  with_bank(() => {
+    since = checkpoint()
+    stdout = "Sent 2 lots to ann@bank.example.\nSent 3 lots to bo@bank.example.\n"
+    expect send() == CommandResult { stdout }
+
+    mails = since.outgoing_calls("MAIL").map(mail => {
+      "To: {mail.header("to")}\nSubject: {mail.header("subject")}\n\n{mail.body}\n"
+    })
+
+    expect mails.join("").replace("\r\n", "\n") == expected_messages.utf8_lossy()
+    for curator in curators { expect since.outgoing_calls("MAIL {curator}").size == 1 }
+  })
+}
+
+test "a dry run or a bad file sends nothing" with scenarios {
+  with_bank(() => {
+    since = checkpoint()
+    expect send("--dry-run").exit_code == 0
+    expect send("lots").exit_code == 2
+    expect since.outgoing_calls("MAIL").is_empty()
+  })
+}
+
+fn both_failed(how: Str, why: Str) -> CommandResult {
+  stderr = "regrow: {how} 2 lots to ann@bank.example: {why}\n"
+    + "regrow: {how} 3 lots to bo@bank.example: {why}\n"
+  CommandResult { exit_code: 1, stderr }
+}
+
+test "each message that fails is reported" with scenarios {
+  with_bank(() => {
+    set_peer("smtp", :down)
+    expect send() == both_failed("couldn't send", "can't reach the relay: connection refused")
+
+    set_peer("smtp", :status(550))
+    expect send() == both_failed("couldn't send", "the relay answered 550 as the scene has it")
+
+    set_peer("smtp", each(:stall, :drop))
+    expect send() == both_failed("may not have sent", "the relay didn't confirm it")
+  })
+}
+
+test "a refused address doesn't hold up the other curators" with scenarios {
+  with_bank(() => {
+    set_peer_behavior("smtp", Behavior { response: :status(550), path: "ann@bank.example" })
+    expect send() == CommandResult {
+      exit_code: 1,
+      stdout: "Sent 3 lots to bo@bank.example.\n",
+      stderr: "regrow: couldn't send 2 lots to ann@bank.example: "
+        + "the relay answered 550 as the scene has it\n",
+    }
+  })
+}
+
+test "sending needs a sender and a relay" with scenarios {
+  with_bank(() => {
+    expect regrow() == refused("regrow: --from is required, unless this is a --dry-run\n")
+    expect regrow("--from seeds") == refused("regrow: --from isn't an email address\n")
+
+    arguments = "--species species --lots lots --today 2027-01-07 --from a@bank.example tests"
+    expect run_command("SMTP= {arguments}")
+      == refused("regrow: SMTP: set it to the relay's HOST:PORT\n")
+    expect run_command("SMTP=log {arguments}").exit_code == 2
+  })
+}
+
+test "whatever fails, a curator gets one message or is named in an error" with scenarios {
+  with_bank(() => {
+    since = checkpoint()
+    result = simulate(() => send())
+    for curator in curators {
+      copies = since.outgoing_calls("MAIL {curator}").size
+      expect copies <= 1
+      if result.exit_code == 0 or result.stdout.contains(curator) { expect copies == 1 }
+      if result.exit_code == 1 and copies == 0 { expect result.stderr.contains(curator) }
+    }
   })
 }
