@@ -26,6 +26,7 @@ data Options {
   horizon: Months = 24,  // how far ahead to plan
   today: Date?,  // plan as of this date
   sender: Text?,  // who the mail is from. It goes through the relay at $SMTP, a HOST:PORT
+  only: Text?,  // write to this curator alone, as after a failure
   no_tls: Bool,  // for a relay on this machine that has no TLS
   dry_run: Bool,  // print the messages, and send nothing
 }
@@ -72,6 +73,13 @@ fn read_lots(options: Options, today: Date) -> List<Lot> {
   bank.all_lots()
 }
 
+fn lots_of(take bank: List<Lot>, curator: Str) -> List<Lot> {
+  address = curator.lower_ascii()
+  bank.retain(lot => lot.curator == address)
+  if bank.is_empty() { fail refusal("--only: no lot has the curator {curator}") }
+  bank
+}
+
 fn print_message(message: Message, policy: Policy) {
   Console.print("To: {message.curator}\nSubject: {letter.subject(message, policy)}\n")
   Console.print(letter.body(message, policy))
@@ -110,7 +118,10 @@ fn run(options: Options) -> u8 {
   claim if options.dry_run { mail.send never called }
 
   policy = read_policy(options)
-  planned = messages.plan(read_lots(options, policy.today), policy)
+  var bank = read_lots(options, policy.today)
+  if options.only is some(curator) { bank = lots_of(bank, curator) }
+
+  planned = messages.plan(bank, policy)
   if options.dry_run {
     for message in planned { print_message(message, policy) }
   } else if not send_all(open_mailer(options), planned, policy) {

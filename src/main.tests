@@ -131,6 +131,17 @@ test "a refused address doesn't hold up the other curators" with scenarios {
   })
 }
 
+test "one curator's message can be sent by itself" with scenarios {
+  with_bank(() => {
+    since = checkpoint()
+    expect send("--only Bo@bank.example")
+      == CommandResult { stdout: "Sent 3 lots to bo@bank.example.\n" }
+    expect send("--only bob@bank.example")
+      == refused("regrow: --only: no lot has the curator bob@bank.example\n")
+    expect since.outgoing_calls("MAIL").size == 1
+  })
+}
+
 test "sending needs a sender and a relay" with scenarios {
   with_bank(() => {
     expect regrow() == refused("regrow: --from is required, unless this is a --dry-run\n")
