@@ -36,7 +36,8 @@ Options is cli.Cli {
   threshold as "--threshold PERCENT",
   horizon as "--horizon MONTHS",
   today as "--today DATE",
-  sender as "--from ADDRESS"
+  sender as "--from ADDRESS",
+  only as "--only CURATOR"
 }
 
 // The reasons why the run can't start.

@@ -154,6 +154,16 @@ test "sending needs a sender and a relay" with scenarios {
   })
 }
 
+test "a login only goes to its own host, over TLS" with scenarios {
+  with_bank(() => {
+    host = mail_relay_address("smtp").cut(':').0
+    arguments = "--species species --lots lots --today 2027-01-07 --from a@bank.example tests"
+    expect run_command("SMTP_LOGIN=ann:secret@{host} {arguments}").exit_code == 0
+    expect run_command("SMTP_LOGIN=ann:secret@{host} {arguments} --no-tls").exit_code == 2
+    expect run_command("SMTP_LOGIN=ann:secret@other.example {arguments}").exit_code == 2
+  })
+}
+
 test "whatever fails, a curator gets one message or is named in an error" with scenarios {
   with_bank(() => {
     since = checkpoint()
