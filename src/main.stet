@@ -117,6 +117,7 @@ fn send_all(mailer: Mailer, planned: [Message], policy: Policy) -> Bool {
 
 fn run(options: Options) -> u8 {
   claim if options.dry_run { mail.send never called }
+  claim if succeeds and result == 0 and not options.dry_run { send_all returned true }
 
   policy = read_policy(options)
   var bank = read_lots(options, policy.today)

@@ -15,7 +15,7 @@ spec fn Message.is_well_formed(self) -> Bool {
     and every i in 1..@reminders.size { @reminders[i - 1].due <= @reminders[i].due }
 }
 
-pub spec fn have_distinct_curators(messages: [Message]) -> Bool {
+spec fn have_distinct_curators(messages: [Message]) -> Bool {
   every i in 0..messages.size {
     every j in 0..i { messages[i].curator != messages[j].curator }
   }
@@ -49,6 +49,13 @@ pub fn plan(lots: [Lot], policy: Policy) -> List<Message> {
 
   claim every message in result { message.is_well_formed() }
   claim have_distinct_curators(result)
+
+  // So what's proved of a lot's reminder also holds of what its curator is told.
+  claim every message in result {
+    every reminder in message.reminders {
+      any lot in lots { identical(flag(lot, policy), some(reminder)) }
+    }
+  }
 
   share_out(lots.filter_map(lot => flag(lot, policy)))
 }
