@@ -21,3 +21,22 @@
 6. No lot or message is lost silently: a bad row, or a mail that isn't accepted, is named and fails
    the run.
 7. A dry run sends nothing, and no run sends a curator two messages.
+
+## Other rules
+- Tests on the same date are pooled for the fit, and the harshest of their conditions counts. If any
+  one of them on the latest date is below the threshold, the lot is flagged, and the worst is shown.
+- A test exactly at the threshold isn't below it.
+- Where 0% or 100% results leave no best line, as in 100%, 100%, 90%, or start a default slope, each
+  counts as half a seed nearer the middle.
+- Storage colder than -20 °C or drier than 3% counts as just that, since the equation isn't known to
+  hold beyond them.
+- A line that's already below the threshold at the first test is followed backward, so a date can be
+  older than the lot. One before the year 0 is shown as 0000-01-01.
+- A lot is within the horizon if its rounded date is on or before the horizon's last day.
+- Lots with the same date are in the order of the lots file. A curator with nothing due gets no mail.
+- Curators' addresses are compared and used in lower case. Species names ignore case. Lot ids don't.
+- These are refused: a lot or species that's listed twice, one that's named but not listed, a lots
+  file with no lots, a test dated after today, and a test of more than a million seeds. The run stops
+  at the first file that has a bad row.
+- A message is tried once. If the relay takes it and never confirms, it's reported as "may not have
+  sent", and counts as a failure.
