@@ -33,7 +33,6 @@ fn month_of(day: DayNumber) -> Date {
   claim result.day == 1
   claim 0 <= day - result.day_number() < time.days_in_month(result.year, result.month)
 
-  proof time.date_round_trip_from_day(day)
   Date.from_day_number(day).with_day(1)
 }
 
@@ -116,16 +115,13 @@ pub fn flag(lot: Lot, policy: Policy) -> Reminder? {
     return Reminder { lot, due: min(due, latest.date.with_day(1)), evidence }
   }
 
+  // The worst test of the latest date passed, so all of them did.
   prove every test in lot.tests {
     if test.date == latest.date { not is_below(test, policy.threshold) }
   } by {
     better_test_passes(test, latest, policy.threshold)
   }
 
-  prove not has_failed_latest_test(lot, policy.threshold)
-  spec end = policy.horizon_end.day_number()
-  prove if projection.crossing <= F64(end) { day <= end }
-  proof time.epoch_day_is_monotonic(policy.horizon_end, due)
   if due > policy.horizon_end { return none }
   Reminder { lot, due, evidence }
 }

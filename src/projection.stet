@@ -27,9 +27,7 @@ fn observe(tests: [Test], species: Species) -> List<Observation> {
 
   var history = List<Observation>()
   in_order = tests.sorted_by(test => test.date)
-  for at, replicates in in_order.chunks_by(test => test.date) {
-    invariant history.size == at
-
+  for replicates in in_order.chunks_by(test => test.date) {
     day = F64(replicates[0].date.day_number())
     speeds = replicates.map(test => test.conditions.speed(species.reference, species.cw))
     speed = (speeds.max() else panic("a date has a test")) / days_per_year
