@@ -25,6 +25,10 @@ fn day_of(crossing: F64) -> DayNumber {
     if crossing <= F64(day) { result <= day }
   }
 
+  claim every day: DayNumber {
+    if day > first_day { (result < day) == (crossing.floor() < F64(day)) }
+  }
+
   crossing.floor().to_int_clamped(first_day, last_day)
 }
 
@@ -32,6 +36,10 @@ fn day_of(crossing: F64) -> DayNumber {
 fn month_of(day: DayNumber) -> Date {
   claim result.day == 1
   claim 0 <= day - result.day_number() < time.days_in_month(result.year, result.month)
+  claim every date: Date { (result <= date) == (day < day_after_month(date)) } by {
+    time.epoch_day_is_monotonic(result, date)
+    time.epoch_day_is_monotonic(date, result)
+  }
 
   Date.from_day_number(day).with_day(1)
 }
@@ -66,11 +74,14 @@ proof fn better_test_passes(test: Test, worst: Test, threshold: Threshold) {
   }
 }
 
+spec fn is_latest(test: Test, lot: Lot) -> Bool {
+  every other in lot.tests { other.date <= test.date }
+}
+
 // Whether one of the tests on the lot's latest date fell short of the threshold.
-spec fn has_failed_latest_test(lot: Lot, threshold: Threshold) -> Bool {
+pub spec fn has_failed_latest_test(lot: Lot, threshold: Threshold) -> Bool {
   any test in lot.tests {
-    100 * test.germinated < threshold * test.sown
-      and every other in lot.tests { other.date <= test.date }
+    100 * test.germinated < threshold * test.sown and is_latest(test, lot)
   }
 }
 
@@ -81,9 +92,30 @@ pub spec fn needs_regrowing(lot: Lot, policy: Policy) -> Bool {
     or project(lot, policy.threshold).crossing <= F64(policy.horizon_end.day_number())
 }
 
+// The day after the month that has this date.
+spec fn day_after_month(date: Date) -> Int {
+  date.day_number() - date.day + time.days_in_month(date.year, date.month) + 1
+}
+
+// Whether `crossing` is in the month of `date` or before it. The calendar's last month stands for
+// all later time too.
+spec fn is_by_month_of(crossing: F64, date: Date) -> Bool {
+  day_after_month(date) > last_day or crossing.floor() < F64(day_after_month(date))
+}
+
+// Whether the lot has to be flagged. Since dates are rounded down to the month, that includes a lot
+// that crosses just after the horizon, in the same month.
+pub spec fn is_due(lot: Lot, policy: Policy) -> Bool {
+  lot.tests.is_empty()
+    or has_failed_latest_test(lot, policy.threshold)
+    or is_by_month_of(project(lot, policy.threshold).crossing, policy.horizon_end)
+}
+
 // Returns the lot's reminder, or none if it isn't due within the horizon.
 pub fn flag(lot: Lot, policy: Policy) -> Reminder? {
   claim if result is some(reminder) { identical(reminder.lot, lot) and reminder.due.day == 1 }
+
+  claim (result is not none) == is_due(lot, policy)
 
   // No lot falls below the threshold unflagged.
   claim if needs_regrowing(lot, policy) { result is not none }
@@ -94,6 +126,34 @@ pub fn flag(lot: Lot, policy: Policy) -> Reminder? {
     (projection.crossing < F64(first_day) or F64(reminder.due.day_number()) <= projection.crossing)
       and reminder.evidence is :tested(_, basis)
       and basis == projection.basis
+  }
+
+  // Only a failed test can bring the date forward from the month of the crossing.
+  claim if result is some(reminder) and not lot.tests.is_empty() {
+    is_by_month_of(project(lot, policy.threshold).crossing, reminder.due)
+      or has_failed_latest_test(lot, policy.threshold) and any test in lot.tests {
+        reminder.due == test.date.with_day(1) and is_latest(test, lot)
+      }
+  }
+
+  // A lot that has failed is due no later than the month of that test, whatever the fit says.
+  claim if has_failed_latest_test(lot, policy.threshold) {
+    result is some(reminder) and every test in lot.tests {
+      if is_latest(test, lot) { reminder.due <= test.date.with_day(1) }
+    }
+  }
+
+  // The test that's shown is a latest one, and is a failed one if there is any.
+  claim if result is some(reminder) and reminder.evidence is :tested(shown, _) {
+    lot.tests.has(shown)
+      and is_latest(shown, lot)
+      and is_below(shown, policy.threshold) == has_failed_latest_test(lot, policy.threshold)
+  }
+
+  claim if lot.tests.is_empty() {
+    result is some(reminder)
+      and reminder.evidence is :never_tested
+      and reminder.due == policy.today.with_day(1)
   }
 
   // A lot isn't flagged without a reason.
