@@ -53,15 +53,24 @@ fn open<Row: csv.Csv>(text: Str) -> csv.Reader {
   reader
 }
 
+fn add_row<Row: csv.Csv + Owned>(reader: csv.Reader, add: fn(Row) fails BadRow) {
+  add(reader.decode<Row>(csv.RecordOptions { allow_missing: optional_columns, trim_cells: true }))
+}
+
+spec fn no_row_failed() -> Bool { csv.Reader.next never failed and add_row never failed }
+
 // Passes each row to `add`, carries on past bad ones, and then fails if there were any.
 fn each_row<Row: csv.Csv + Owned>(text: Str, add: fn(Row) fails BadRow) {
-  options = csv.RecordOptions { allow_missing: optional_columns, trim_cells: true }
+  claim if succeeds { no_row_failed() } except [add]
+
   var problems = List<Text>()
   {
     var reader = open<Row>(text)
     while reader.next() {
+      invariant if problems.is_empty() { no_row_failed() }
+
       if reader.row.all(cell => cell.is_blank()) { continue }
-      add(reader.decode<Row>(options)) catch e {
+      add_row<Row>(reader, add) catch e {
         problems.push(match e {
           csv.RecordError(cell) => "line {cell.line}: {cell.column} {cell.message}"
           BadRow(row) => "line {reader.line}: {row.reason}"
@@ -77,10 +86,16 @@ fn each_row<Row: csv.Csv + Owned>(text: Str, add: fn(Row) fails BadRow) {
 
 // Species are keyed by `unicode.name_key`, and lots by their ids.
 pub type Inventory { species: Map<Text, Species> = Map(), lots: Map<Text, Lot> = Map() }
+  claim every id, lot in @lots { lot.id == id }
 
 pub fn Inventory.new() -> Inventory { Inventory {} }
 
-pub fn Inventory.all_lots(self) -> List<Lot> { @lots.values() }
+pub fn Inventory.all_lots(self) -> List<Lot> {
+  claim result.size == @lots.size and every _, lot in @lots { result.count_of(lot) > 0 }
+  claim result.all_distinct(lot => lot.id)
+
+  @lots.values()
+}
 
 pub fn Inventory.read_species(edit self, text: Str) {
   each_row<SpeciesRow>(text, row => @add_species(row))
@@ -114,6 +129,21 @@ fn Inventory.add_species(edit self, row: SpeciesRow) {
 }
 
 fn Inventory.add_lot(edit self, row: LotRow) {
+  // The row becomes a new lot, and no other lot is lost or changed.
+  claim if succeeds {
+    not (old @lots).has(row.lot)
+      and @lots.get(row.lot) is some(lot)
+      and lot.curator == row.curator.lower_ascii()
+      and lot.accession == row.accession
+      and lot.seeds_remaining == row.seeds_remaining
+      and identical(some(lot.species), @species.get(unicode.name_key(row.species)))
+      and lot.tests.is_empty()
+  }
+
+  claim every id: Text {
+    id == row.lot or identical(@lots.get(id), (old @lots).get(id))
+  }
+
   if @lots.has(row.lot) { fail BadRow { reason: "lot {row.lot} is listed twice" } }
   species = @species.get(unicode.name_key(row.species))
     else fail BadRow { reason: "species {row.species} isn't in the species file" }
@@ -132,7 +162,28 @@ fn Inventory.add_lot(edit self, row: LotRow) {
   }
 }
 
+spec fn TestRow.describes(self, test: Test) -> Bool {
+  test.date == @date
+    and test.sown == @sown
+    and test.germinated == @germinated
+    and identical(test.conditions, Conditions { temperature: @temperature, moisture: @moisture })
+}
+
 fn Inventory.add_test(edit self, row: TestRow, today: Date) {
+  // The row becomes one more test of its own lot, and nothing else is lost or changed.
+  claim if succeeds {
+    (old @lots).get(row.lot) is some(was)
+      and @lots.get(row.lot) is some(lot)
+      and identical(was, Lot { ..lot, tests: was.tests })
+      and lot.tests.last() is some(test)
+      and identical(lot.tests, was.tests + [test])
+      and row.describes(test)
+  }
+
+  claim every id: Text {
+    id == row.lot or identical(@lots.get(id), (old @lots).get(id))
+  }
+
   edit lot = @lots.get(row.lot) else fail BadRow { reason: "lot {row.lot} isn't in the lots file" }
   if row.germinated > row.sown {
     fail BadRow { reason: "{row.germinated} seeds germinated, but only {row.sown} were sown" }

@@ -92,3 +92,43 @@ test "a file with no lots is refused" {
   expect problems(lots: lots_header) == "there are no lots"
   expect problems(lots: "").starts_with("there's no column named lot\n")
 }
+
+table Line   | is_bad: Bool {
+  first_lot  | false
+  second_lot | false
+  blank      | false
+  stray_lot  | true
+  bad_cell   | true
+}
+
+fn written(line: Line, test: Test) -> Text {
+  counts = "{test.date},{test.sown},{test.germinated}"
+  cells = "{counts},{test.conditions.temperature},{test.conditions.moisture}"
+  match line {
+    :first_lot => "L1,{cells}\n"
+    :second_lot => "L2,{cells}\n"
+    :blank => ",,,,,\n"
+    :stray_lot => "l1,{cells}\n"
+    :bad_cell => "L1,{counts},cold,5\n"
+  }
+}
+
+test "every row reaches its own lot, or else is named" (drawn: List<(Line, Test)>) {
+  today = date("2027-01-07")
+  lines = drawn.map(((line, test)) => (line, Test { ..test, date: min(test.date, today) }))
+  lots = lots_file + "L2,A2,Hordeum vulgare,bo@bank.test,5\n"
+
+  good = lines.filter(((line, _)) => not line.is_bad)
+  bank = read(lots: lots, tests: good.map(((line, test)) => written(line, test)).join(""))
+  for at, own in [Line.first_lot, :second_lot] {
+    expect bank[at].tests == good.filter(((line, _)) => line == own).map(((_, test)) => test)
+  }
+
+  var bad = List<Text>()
+  for at, (line, _) in lines {
+    if line.is_bad { bad.push("line {at + 2}") }
+  }
+
+  named = problems(lots: lots, tests: lines.map(((line, test)) => written(line, test)).join(""))
+  expect named.lines().map(problem => "{problem.cut(':').0}") == bad
+}
