@@ -23,7 +23,19 @@ pub fn Mailer.from_env(take sender: Address, no_tls: Bool) -> Mailer {
   Mailer { relay, sender }
 }
 
+// Whether `email` says what `message` does, and goes to its curator and to nobody else.
+pub spec fn carries(email: Mail, message: Message, policy: Policy) -> Bool {
+  email.to.size == 1
+    and email.to[0].address.as_str() == message.curator
+    and email.cc.is_empty()
+    and email.bcc.is_empty()
+    and email.subject == letter.subject(message, policy)
+    and email.text == letter.body(message, policy)
+}
+
 fn compose(message: Message, policy: Policy, take sender: Address) -> Mail {
+  claim carries(result, message, policy)
+
   curator = Address.parse(message.curator) else panic("the address was checked as it was read")
   Mail {
     sender: Mailbox { name: "", address: sender },
@@ -43,7 +55,8 @@ fn explain(receipt: mail.Receipt) -> Text {
 // Makes one attempt. A second one after a lost reply could deliver the message twice.
 pub fn Mailer.send(self, message: Message, policy: Policy) -> Outcome {
   claim mail.send.calls.size == 1
-  claim if result == :sent { mail.send returned :accepted(_) }
+  claim before mail.send(_, email, _) { carries(email, message, policy) }
+  claim (result == :sent) == (mail.send returned :accepted(_))
 
   match mail.send(@relay, compose(message, policy, @sender), mail.Options {}) {
     :accepted(_) => :sent

@@ -5,7 +5,7 @@ import system
 import time { Date }
 import zone
 import server/mail
-import ./delivery { Mailer }
+import ./delivery { Mailer, carries }
 import ./flagging { Policy }
 import ./inventory { BadFile, Inventory }
 import ./letter
@@ -13,6 +13,7 @@ import ./lots { Lot, Threshold }
 import ./messages { Message }
 
 claim never uses network except [mail.send]
+claim never uses mail.send except [run]
 
 type Months = Int where it >= 0
 type TestFiles = List<cli.File> where it.size > 0, "is required"
@@ -53,6 +54,12 @@ fn local_date() -> Date {
 }
 
 fn read_policy(options: Options) -> Policy {
+  claim if succeeds {
+    result.threshold == options.threshold
+      and (options.today is none or options.today == result.today)
+      and result.today.plus_months(options.horizon) == result.horizon_end
+  }
+
   today = options.today else local_date()
   horizon_end =
     today.plus_months(options.horizon) else fail refusal("--horizon goes past the year 9999")
@@ -67,14 +74,41 @@ fn read_csv(file: cli.File, read: fn(Str) fails BadFile) {
 }
 
 fn read_lots(options: Options, today: Date) -> List<Lot> {
+  claim if succeeds { result.all_distinct(lot => lot.id) }
+  claim if succeeds {
+    any Inventory.all_lots returned lots { identical(result, lots) }
+  }
+
+  claim before read_csv(file, _) {
+    files = [options.species, options.lots] + options.tests
+    read_csv.calls.size < files.size and identical(file, files[read_csv.calls.size])
+  }
+
+  // The lots are only taken once every file has been read, and none was refused.
+  claim before Inventory.all_lots(_) {
+    Inventory.read_tests.calls.size == options.tests.size
+      and Inventory.read_species never failed
+      and Inventory.read_lots never failed
+      and Inventory.read_tests never failed
+  }
+
   var bank = Inventory.new()
   read_csv(options.species, text => bank.read_species(text))
   read_csv(options.lots, text => bank.read_lots(text))
-  for file in options.tests { read_csv(file, text => bank.read_tests(text, today)) }
+  for at, file in options.tests {
+    invariant read_csv.calls.size == 2 + at
+
+    read_csv(file, text => bank.read_tests(text, today))
+  }
+
   bank.all_lots()
 }
 
 fn lots_of(take bank: List<Lot>, curator: Str) -> List<Lot> {
+  claim if succeeds {
+    identical(result, bank.filter(lot => lot.curator == curator.lower_ascii()))
+  }
+
   address = curator.lower_ascii()
   bank.retain(lot => lot.curator == address)
   if bank.is_empty() { fail refusal("--only: no lot has the curator {curator}") }
@@ -92,15 +126,23 @@ fn open_mailer(options: Options) -> Mailer {
   Mailer.from_env(sender, options.no_tls) catch e { fail refusal("{e}") }
 }
 
+// Whether `email` carries the first of the planned messages that hasn't been tried yet.
+spec fn is_next(email: smtp.Mail, planned: [Message], policy: Policy) -> Bool {
+  tried = mail.send.calls.size
+  tried < planned.size and carries(email, planned[tried], policy)
+}
+
 // Tries every message, even after a failure, and returns whether the relay accepted them all.
 fn send_all(mailer: Mailer, planned: [Message], policy: Policy) -> Bool {
   claim Mailer.send.calls.size == planned.size
-  claim if result {
-    not Mailer.send returned :not_sent(_) and not Mailer.send returned :unconfirmed
-  }
+  claim mail.send.calls.size == planned.size
+  claim before mail.send(_, email, _) { is_next(email, planned, policy) }
+  claim result == (not Mailer.send returned :not_sent(_) and not Mailer.send returned :unconfirmed)
 
   var all_sent = true
-  for message in planned {
+  for at, message in planned {
+    invariant mail.send.calls.size == at
+
     what = "{letter.lot_count(message)} to {message.curator}"
     outcome = mailer.send(message, policy)
     match outcome {
@@ -115,9 +157,34 @@ fn send_all(mailer: Mailer, planned: [Message], policy: Policy) -> Bool {
   all_sent
 }
 
+spec fn chosen(bank: [Lot], options: Options) -> [Lot] {
+  curator = options.only else return bank
+  bank.filter(lot => lot.curator == curator.lower_ascii())
+}
+
 fn run(options: Options) -> u8 {
   claim if options.dry_run { mail.send never called }
   claim if succeeds and result == 0 and not options.dry_run { send_all returned true }
+
+  // There's one plan, of all the lots that were read, or all of the chosen curator's.
+  claim messages.plan.calls.size <= 1
+  claim before messages.plan(lots, policy) {
+    read_policy(options) returned policy
+      and lots.all_distinct(lot => lot.id)
+      and any read_lots returned bank { identical(lots, chosen(bank, options)) }
+  }
+
+  // The mails are the planned messages, each once, and none is left out.
+  claim before mail.send(_, email, _) {
+    any messages.plan(_, policy) returned planned { is_next(email, planned, policy) }
+  }
+
+  claim if succeeds and not options.dry_run {
+    any messages.plan returned planned { mail.send.calls.size == planned.size }
+  }
+
+  // A run that's refused has sent nothing.
+  claim if fails { mail.send never called }
 
   policy = read_policy(options)
   var bank = read_lots(options, policy.today)
@@ -135,6 +202,10 @@ fn run(options: Options) -> u8 {
 }
 
 fn main() -> u8 {
+  claim run.calls.size <= 1
+  claim every run returned code { result == code }
+  claim if run failed _ { result == 2 }
+
   options = cli.read<Options>("regrow") catch e { return cli.report(e) }
   run(options) catch refused {
     for reason in refused.reasons { complain(reason) }
