@@ -1,7 +1,8 @@
 // Projects the day on which a lot's germination will cross the threshold.
 //
-// A lot's storage can change, so its decline is a straight line in *age* and not in time. Age is
-// counted from the first test, in years of storage in the species' reference conditions.
+// A lot's storage can change, so its decline is a straight line in *age* and not in time. Age is in
+// years of storage in the species' reference conditions. It's 0 at the latest test and negative
+// before it, so that however much a lot has aged, the months still to come aren't rounded away.
 import ./lots { Lot, Species, Test, Threshold }
 import ./probit { Line, Sample }
 
@@ -20,30 +21,32 @@ pub data Projection { crossing: F64, basis: Basis }
 // The tests of one date, pooled. `speed` is the age gained on each day since the date before.
 data Observation { day: F64, speed: F64, sample: Sample }
 
-// Returns one observation for each date, in order. Where the tests of a date disagree about the
-// conditions, the harshest count.
+// Returns the lot's age on a day of the storage that led up to this observation.
+fn Observation.age_on(self, day: F64) -> F64 { @sample.age + (day - @day) * @speed }
+
+// Pools the tests of one date, at age 0. Where they disagree about the conditions, the harshest
+// count.
+fn pool(replicates: [Test], species: Species) -> Observation {
+  speeds = replicates.map(test => test.conditions.speed(species.reference, species.cw))
+  Observation {
+    day: F64(replicates[0].date.day_number()),
+    speed: (speeds.max() else panic("a date has a test")) / days_per_year,
+    sample: Sample {
+      age: 0.0,
+      germinated: replicates.sum(test => F64(test.germinated)),
+      dead: replicates.sum(test => F64(test.sown - test.germinated)),
+    },
+  }
+}
+
+// Returns one observation for each date, in order.
 fn observe(tests: [Test], species: Species) -> List<Observation> {
   claim result.size <= tests.size
 
-  var history = List<Observation>()
   in_order = tests.sorted_by(test => test.date)
-  for replicates in in_order.chunks_by(test => test.date) {
-    day = F64(replicates[0].date.day_number())
-    speeds = replicates.map(test => test.conditions.speed(species.reference, species.cw))
-    speed = (speeds.max() else panic("a date has a test")) / days_per_year
-    age = if history.last() is some(last) {
-      last.sample.age + (day - last.day) * speed
-    } else {
-      0.0
-    }
-
-    sample = Sample {
-      age,
-      germinated: replicates.sum(test => F64(test.germinated)),
-      dead: replicates.sum(test => F64(test.sown - test.germinated)),
-    }
-
-    history.push(Observation { day, speed, sample })
+  var history = in_order.chunks_by(test => test.date).map(replicates => pool(replicates, species))
+  for at in reverse 1..history.size {
+    history[at - 1].sample.age = history[at].age_on(history[at - 1].day)
   }
 
   history
@@ -68,7 +71,7 @@ fn decline(samples: [Sample], species: Species) -> (Line, Basis) {
   if samples.size < min_test_dates { return (default_line(latest, species), :too_few_tests) }
 
   line = probit.fit(samples)
-  if -line.slope * latest.age >= min_decline { return (line, :fitted) }
+  if line.slope * samples[0].age >= min_decline { return (line, :fitted) }
   (default_line(latest, species), :no_decline)
 }
 

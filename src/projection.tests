@@ -79,3 +79,75 @@ test "any history has a crossing, whatever the order of its rows" (
   dates = Set.of(lot.tests.map(test => test.date))
   expect (projection.basis == :too_few_tests) == (dates.size < 3)
 }
+
+// Returns the probits that the lot loses at its default slope from one day to a later one. It walks
+// the rows, and shares only the equation for storage with `project`.
+fn default_loss(lot: Lot, from: F64, to: F64) -> F64 {
+  days = Set.of(lot.tests.map(test => test.date.day_number())).keys().sorted()
+  var years = 0.0
+  for at, day in days {
+    start = if at == 0 { from } else { max(from, F64(days[at - 1])) }
+    end = if at == days.size - 1 { to } else { min(to, F64(day)) }
+    speeds = lot.tests
+      .filter(test => test.date.day_number() == day)
+      .map(test => test.conditions.speed(lot.species.reference, lot.species.cw))
+    if start < end {
+      years += (end - start) / 365.25 * (speeds.max() else panic("it has a test"))
+    }
+  }
+
+  years * lot.species.default_slope
+}
+
+// Returns the level on `day` of a lot that falls from its latest tests at its default slope.
+fn default_level(lot: Lot, day: F64) -> F64 {
+  last = lot.tests.map(test => test.date).max() else panic("the lot has a test")
+  pooled = lot.tests.filter(test => test.date == last)
+  sown = F64(pooled.sum(test => Int(test.sown)))
+  germinated = F64(pooled.sum(test => Int(test.germinated))).clamp(0.5, sown - 0.5)
+  from = F64(last.day_number())
+  probit.of_share(germinated / sown) - default_loss(lot, from, day) + default_loss(lot, day, from)
+}
+
+test "a default slope meets the threshold at the crossing, however the storage changed" (
+  first: Test,
+  rest: List<Test>,
+  species: Species,
+  threshold: Threshold,
+) {
+  lot = Lot { ..barley([first] + rest), species }
+  projection = project(lot, threshold)
+  if projection.basis == :fitted { return }
+
+  // A crossing outside the calendar only has to be on the right side of it.
+  level = probit.of_share(F64(threshold) / 100.0)
+  if projection.crossing > -1e7 {
+    expect default_level(lot, min(projection.crossing, 1e7) - 1e-3) >= level - 1e-9
+  }
+
+  if projection.crossing < 1e7 {
+    expect default_level(lot, max(projection.crossing, -1e7) + 1e-3) <= level + 1e-9
+  }
+}
+
+// That decade ages the seeds by 2e15 years, beside which an F64 can't count single months.
+test "a spell of extreme storage in the past doesn't blur the crossing" {
+  soaked = Conditions { temperature: 20.0, moisture: 100.0 }
+  var lot =
+    barley([tested("2000-01-01", 95), tested("2010-01-01", 95, soaked), tested("2020-01-01", 95)])
+  lot.species.cw = 10.0
+  expect years_after("2020-01-01", project(lot, 85)).is_near(12.168, 0.001)
+}
+
+test "storage that was briefly far damper leaves the default slope's crossing exact" {
+  (dry, wet) = (
+    Conditions { temperature: 0.0, moisture: 0.0 },
+    Conditions { temperature: 0.0, moisture: 79.0 },
+  )
+  species = Species { name: "", default_slope: 480.0, reference: dry, cw: 8.0 }
+  tests = [("0001-01-01", dry), ("0000-01-01", dry), ("0000-05-01", wet)].map(
+    ((on, conditions)) => Test { date: date(on), sown: 1, germinated: 0, conditions }
+  )
+  lot = Lot { ..barley(tests), species }
+  expect default_level(lot, project(lot, 6).crossing).is_near(probit.of_share(0.06), 1e-9)
+}
