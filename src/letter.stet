@@ -1,7 +1,11 @@
 // The words of a curator's message.
+part proofs/letter
+
 import unicode
-import ./flagging { Policy, Reminder, is_below }
+import ./flagging { Policy, Reminder, flag, has_failed_latest_test, is_below }
+import ./lots { Lot }
 import ./messages { Message }
+import ./projection { has_three_dates, project }
 
 // A mark beside a lot, which is explained below the table. They're in order of urgency.
 table Note        | label: Str                      | meaning: Str {
@@ -23,7 +27,28 @@ fn notes(reminder: Reminder, policy: Policy) -> List<Note> {
   found
 }
 
+// A flagged lot has each mark just when the rule for that mark applies to it.
+pub proof fn marks_follow_the_rules(lot: Lot, policy: Policy) {
+  claim if flag(lot, policy) is some(reminder) {
+    marks = notes(reminder, policy)
+    is_tested = not lot.tests.is_empty()
+    marks.has(:never_tested) == not is_tested
+      and marks.has(:below_threshold) == has_failed_latest_test(lot, policy.threshold)
+      and marks.has(:too_few_tests) == (is_tested and not has_three_dates(lot.tests))
+      and marks.has(:no_decline)
+        == (is_tested and project(lot, policy.threshold).basis == :no_decline)
+  }
+}
+
 fn row(reminder: Reminder, policy: Policy) -> List<Text> {
+  claim result.size == 7
+    and result[0] == "{reminder.due}"
+    and result[1] == reminder.lot.id
+    and result[4] == reminder.lot.seeds_remaining.with_commas()
+  claim every note in notes(reminder, policy) { result[6].contains(note.label) } by {
+    join_has_each_part(notes(reminder, policy).map(each => each.label.bytes), ", ", note.label)
+  }
+
   lot = reminder.lot
   latest_test = match reminder.evidence {
     :never_tested => "-"
@@ -42,6 +67,13 @@ fn row(reminder: Reminder, policy: Policy) -> List<Text> {
 }
 
 fn lots_table(message: Message, policy: Policy) -> Text {
+  // Below the header there's a row for every reminder, in order, and no other.
+  claim any unicode.format_table(rows, _) returned text {
+    result == text
+      and rows.size == 1 + message.reminders.size
+      and every at, reminder in message.reminders { rows[1 + at] == row(reminder, policy) }
+  }
+
   var rows: List<List<Text>> = [
     ["Due", "Lot", "Accession", "Species", "Seeds left", "Latest test", "Notes"],
   ]
@@ -68,6 +100,8 @@ pub fn subject(message: Message, policy: Policy) -> Text {
 }
 
 pub fn body(message: Message, policy: Policy) -> Text {
+  claim result.contains(lots_table(message, policy))
+
   """
     As of {policy.today}, these lots of yours are due for regrowing by {policy.horizon_end}.
 

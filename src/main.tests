@@ -45,6 +45,18 @@ test "the horizon and the threshold decide what's due" with scenarios {
   })
 }
 
+test "four tests on two dates are too few, and a third date is enough" with scenarios {
+  with_bank(() => {
+    rows = "L-202,2016-01-01,100,95,-18,5\nL-202,2026-01-01,100,80,-18,5\n"
+    write_file("more", tests_header + rows + rows)
+    expect preview("more").stdout
+      .contains("950  2026-01-01 80/100  below threshold, default slope (too few tests)\n")
+
+    write_file("more", tests_header + rows + "L-202,2021-01-01,100,89,-18,5\n")
+    expect preview("more").stdout.contains("950  2026-01-01 80/100  below threshold\n")
+  })
+}
+
 test "today comes from the clock" with scenarios {
   with_bank(() => {
     write_file("tests", tests_header)

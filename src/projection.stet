@@ -3,6 +3,8 @@
 // A lot's storage can change, so its decline is a straight line in *age* and not in time. Age is in
 // years of storage in the species' reference conditions. It's 0 at the latest test and negative
 // before it, so that however much a lot has aged, the months still to come aren't rounded away.
+part proofs/projection
+
 import ./lots { Lot, Species, Test, Threshold }
 import ./probit { Line, Sample }
 
@@ -39,11 +41,22 @@ fn pool(replicates: [Test], species: Species) -> Observation {
   }
 }
 
+// Whether there are enough tests for a fit. Replicates on one date don't add to that.
+pub spec fn has_three_dates(tests: [Test]) -> Bool {
+  any a in tests {
+    any b in tests {
+      any c in tests { a.date < b.date < c.date }
+    }
+  }
+}
+
 // Returns one observation for each date, in order.
 fn observe(tests: [Test], species: Species) -> List<Observation> {
   claim result.size <= tests.size
+  claim (result.size >= 3) == has_three_dates(tests)
 
   in_order = tests.sorted_by(test => test.date)
+  proof three_runs(tests, in_order)
   var history = in_order.chunks_by(test => test.date).map(replicates => pool(replicates, species))
   for at in reverse 1..history.size {
     history[at - 1].sample.age = history[at].age_on(history[at - 1].day)
@@ -78,7 +91,7 @@ fn decline(samples: [Sample], species: Species) -> (Line, Basis) {
 pub fn project(lot: Lot, threshold: Threshold) -> Projection {
   require not lot.tests.is_empty()
 
-  claim if lot.tests.size < 3 { result.basis == :too_few_tests }
+  claim (result.basis == :too_few_tests) == not has_three_dates(lot.tests)
 
   history = observe(lot.tests, lot.species)
   (line, basis) = decline(history.map(each => each.sample), lot.species)
