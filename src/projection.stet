@@ -5,6 +5,7 @@
 // before it, so that however much a lot has aged, the months still to come aren't rounded away.
 part proofs/projection
 
+import time { Date }
 import ./lots { Lot, Species, Test, Threshold }
 import ./probit { Line, Sample }
 
@@ -26,18 +27,41 @@ data Observation { day: F64, speed: F64, sample: Sample }
 // Returns the lot's age on a day of the storage that led up to this observation.
 fn Observation.age_on(self, day: F64) -> F64 { @sample.age + (day - @day) * @speed }
 
+fn Observation.day_at(self, age: F64) -> F64 { @day + (age - @sample.age) / @speed }
+
+// Whether this observation has the date, all the seeds and the harshest storage of these tests.
+spec fn Observation.stands_for(self, replicates: [Test], species: Species) -> Bool {
+  sown = replicates.sum(test => Int(test.sown))
+  germinated = replicates.sum(test => Int(test.germinated))
+  speeds = replicates.map(test => test.conditions.speed(species.reference, species.cw))
+  speeds.max() is some(harshest)
+    and identical(@speed, harshest / days_per_year)
+    and @day == F64(replicates[0].date.day_number())
+    and identical(@sample.germinated, F64(germinated))
+    and identical(@sample.dead, F64(sown) - F64(germinated))
+}
+
+// Whether the observations are in order of date, and each one's age is what the storage since then
+// leaves of the next one's.
+spec fn is_timeline(history: [Observation]) -> Bool {
+  (history.last() is some(latest) and latest.sample.age == 0.0) and every i in 1..history.size {
+    history[i - 1].day < history[i].day
+      and identical(history[i - 1].sample.age, history[i].age_on(history[i - 1].day))
+  }
+}
+
 // Pools the tests of one date, at age 0. Where they disagree about the conditions, the harshest
 // count.
 fn pool(replicates: [Test], species: Species) -> Observation {
+  claim result.stands_for(replicates, species)
+
+  sown = replicates.sum(test => Int(test.sown))
+  germinated = replicates.sum(test => Int(test.germinated))
   speeds = replicates.map(test => test.conditions.speed(species.reference, species.cw))
   Observation {
     day: F64(replicates[0].date.day_number()),
     speed: (speeds.max() else panic("a date has a test")) / days_per_year,
-    sample: Sample {
-      age: 0.0,
-      germinated: replicates.sum(test => F64(test.germinated)),
-      dead: replicates.sum(test => F64(test.sown - test.germinated)),
-    },
+    sample: Sample { age: 0.0, germinated: F64(germinated), dead: F64(sown) - F64(germinated) },
   }
 }
 
@@ -50,26 +74,142 @@ pub spec fn has_three_dates(tests: [Test]) -> Bool {
   }
 }
 
-// Returns one observation for each date, in order.
-fn observe(tests: [Test], species: Species) -> List<Observation> {
-  claim result.size <= tests.size
-  claim (result.size >= 3) == has_three_dates(tests)
+fn in_date_order(tests: [Test]) -> List<Test> {
+  claim is_permutation(tests, result) and is_in_order(result)
 
-  in_order = tests.sorted_by(test => test.date)
+  tests.sorted_by(test => test.date)
+}
+
+// Returns one observation for each date, in order, and all at age 0.
+fn pool_by_date(tests: [Test], species: Species) -> List<Observation> {
+  claim (result.size >= 3) == has_three_dates(tests)
+  claim result.is_empty() == tests.is_empty()
+  claim every i in 1..result.size { result[i - 1].day < result[i].day }
+  claim every each in result { each.sample.age == 0.0 }
+
+  // Every test counts, in the observation of its own date and in no other.
+  claim every test in tests {
+    any each in result { each.day == F64(test.date.day_number()) }
+  }
+
+  claim every each in result {
+    in_order = in_date_order(tests)
+    any test in in_order { each.stands_for(on_date(in_order, test.date), species) }
+  }
+
+  in_order = in_date_order(tests)
+  by_date = in_order.chunks_by(test => test.date)
+  history = by_date.map(replicates => pool(replicates, species))
+
   proof three_runs(tests, in_order)
-  var history = in_order.chunks_by(test => test.date).map(replicates => pool(replicates, species))
+  proof runs_of_dates(in_order)
+  prove every at, each in history { each.day == F64(by_date[at][0].date.day_number()) }
+  prove every at in 1..history.size { history[at - 1].day < history[at].day } by {
+    later_date_has_later_day(by_date[at - 1][0].date, by_date[at][0].date)
+  }
+
+  prove every test in tests {
+    any at in 0..by_date.size { by_date[at][0].date == test.date }
+  }
+
+  prove every at, each in history {
+    any test in in_order { each.stands_for(on_date(in_order, test.date), species) }
+  } by {
+    run_has_its_date(in_order, at)
+    prove any test in in_order { identical(test, by_date[at][0]) }
+    prove each.stands_for(by_date[at], species)
+    prove each.stands_for(on_date(in_order, by_date[at][0].date), species)
+  }
+
+  history
+}
+
+spec fn on_date(tests: [Test], date: Date) -> [Test] { tests.filter(test => test.date == date) }
+
+// Returns one observation for each date, in order, with the lot's age on that date.
+fn observe(tests: [Test], species: Species) -> List<Observation> {
+  claim tests.is_empty() or is_timeline(result)
+  claim differ_only_in_age(result, pool_by_date(tests, species))
+
+  var history = pool_by_date(tests, species)
+  spec pooled = history
   for at in reverse 1..history.size {
+    invariant differ_only_in_age(history, pooled)
+    invariant history.size == 0 or history[history.size - 1].sample.age == 0.0
+    invariant every i in at..history.size {
+      identical(history[i - 1].sample.age, history[i].age_on(history[i - 1].day))
+    }
+
     history[at - 1].sample.age = history[at].age_on(history[at - 1].day)
   }
 
   history
 }
 
+spec fn differ_only_in_age(aged: [Observation], pooled: [Observation]) -> Bool {
+  aged.size == pooled.size and every i, each in aged {
+    identical(pooled[i], Observation {
+      ..each,
+      sample: Sample { ..each.sample, age: pooled[i].sample.age },
+    })
+  }
+}
+
 // Returns the day on which the lot has this age. The first conditions reach back before the first
 // test, and the last ones go on after the last.
 fn day_at_age(history: [Observation], age: F64) -> F64 {
   anchor = history.first_where(each => each.sample.age >= age) else history[history.size - 1]
-  anchor.day + (age - anchor.sample.age) / anchor.speed
+  anchor.day_at(age)
+}
+
+// What rounding may cost a crossing: under a tenth of a second, and a billionth of a probit.
+const day_slack = 1e-6
+const level_slack = 1e-9
+
+// Whether `line` falls through `level` on `day`, under the storage that the lot was in on that day.
+spec fn crosses_on(day: F64, history: [Observation], line: Line, level: F64) -> Bool {
+  opaque
+  any at, each in history {
+    (at == 0 or history[at - 1].day - day_slack <= day)
+      and (at == history.size - 1 or day <= each.day)
+      and line.level_at(each.age_on(day - day_slack)) >= level - level_slack
+      and line.level_at(each.age_on(day + day_slack)) <= level + level_slack
+  }
+}
+
+// Whether the numbers are in the ranges for which rounding is proved not to matter. They're far
+// wider than a real lot needs: the whole fall from 99.9999% to 0.0001% is under 10 probits.
+fn is_in_range(history: [Observation], line: Line, level: F64) -> Bool {
+  is_line_in_range(line, level) and history.all(each => each.is_in_range())
+}
+
+fn is_line_in_range(line: Line, level: F64) -> Bool {
+  level.abs() <= 10.0
+    and line.level.abs() <= 1e4
+    and -1e20 <= line.slope <= -1e-20
+    and -1e29 <= line.age <= 0.0
+    and line.slope * line.age <= 1e4
+}
+
+fn Observation.is_in_range(self) -> Bool {
+  @day.abs() <= 3e6 and 1e-27 <= @speed <= 1e22 and -1e29 <= @sample.age <= 0.0
+}
+
+fn crossing_day(history: [Observation], line: Line, level: F64) -> F64 {
+  claim if is_timeline(history) and is_in_range(history, line, level) {
+    crosses_on(result, history, line, level)
+  } by {
+    age = line.age_at(level)
+    at = history.find_where(each => each.sample.age >= age) else history.size - 1
+    prove identical(result, history[at].day_at(age))
+    day_meets_level(history[at], line, level)
+    if at > 0 {
+      prove history[at - 1].sample.age < age
+      day_is_after_last_move(history[at], history[at - 1].day, age)
+    }
+  }
+
+  day_at_age(history, line.age_at(level))
 }
 
 // Returns the line that falls from the latest tests at the species' default slope.
@@ -79,6 +219,21 @@ fn default_line(latest: Sample, species: Species) -> Line {
 
 fn decline(samples: [Sample], species: Species) -> (Line, Basis) {
   claim (result.1 == :too_few_tests) == (samples.size < 3)
+  claim if samples.size >= 3 {
+    fall = probit.fit(samples).slope * samples[0].age
+    (result.1 == :fitted) == (fall >= 1e-6)
+  }
+
+  claim if result.1 == :fitted {
+    identical(result.0, probit.fit(samples))
+  } else {
+    latest = samples[samples.size - 1]
+    identical(result.0, Line {
+      age: latest.age,
+      level: latest.level(),
+      slope: -species.default_slope,
+    })
+  }
 
   latest = samples[samples.size - 1]
   if samples.size < min_test_dates { return (default_line(latest, species), :too_few_tests) }
@@ -93,8 +248,18 @@ pub fn project(lot: Lot, threshold: Threshold) -> Projection {
 
   claim (result.basis == :too_few_tests) == not has_three_dates(lot.tests)
 
+  // The crossing is where the lot's line meets the threshold. `decline` says which line that is.
+  claim {
+    history = observe(lot.tests, lot.species)
+    (line, basis) = decline(history.map(each => each.sample), lot.species)
+    level = probit.of_share(F64(threshold) / 100.0)
+    result.basis == basis
+      and (not is_in_range(history, line, level)
+        or crosses_on(result.crossing, history, line, level))
+  }
+
   history = observe(lot.tests, lot.species)
   (line, basis) = decline(history.map(each => each.sample), lot.species)
-  age = line.age_at(probit.of_share(F64(threshold) / 100.0))
-  Projection { crossing: day_at_age(history, age), basis }
+  level = probit.of_share(F64(threshold) / 100.0)
+  Projection { crossing: crossing_day(history, line, level), basis }
 }

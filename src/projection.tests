@@ -151,3 +151,18 @@ test "storage that was briefly far damper leaves the default slope's crossing ex
   lot = Lot { ..barley(tests), species }
   expect default_level(lot, project(lot, 6).crossing).is_near(probit.of_share(0.06), 1e-9)
 }
+
+// The claim about the crossing would say little if real lots were outside its ranges.
+test "the crossing's proof covers any line that's neither all but flat nor absurdly steep" (
+  first: Test,
+  rest: List<Test>,
+  species: Species,
+  threshold: Threshold,
+) {
+  history = observe([first] + rest, species)
+  (line, basis) = decline(history.map(each => each.sample), species)
+  level = probit.of_share(F64(threshold) / 100.0)
+  is_steep =
+    basis == :fitted and (line.slope * history[0].sample.age > 1000.0 or line.slope < -1e20)
+  if line.slope <= -1e-20 and not is_steep { expect is_in_range(history, line, level) }
+}
