@@ -102,6 +102,12 @@ fn improve(samples: [Sample], line: Line) -> Line? {
   none
 }
 
+fn climb(samples: [Sample], start: Line) -> Line {
+  var line = start
+  while improve(samples, line) is some(better) { line = better }
+  line
+}
+
 // If some age has all the germinated seeds on one side and all the dead ones on the other, as in
 // 100%, 100%, 90%, a steeper line is always likelier, and so none is the best.
 fn has_best_line(samples: [Sample]) -> Bool {
@@ -120,7 +126,14 @@ pub fn fit(samples: [Sample]) -> Line {
   require samples.size >= 2, samples[0].age < samples[samples.size - 1].age
 
   counts = if has_best_line(samples) { copy samples } else { samples.map(s => s.off_the_ends()) }
-  var line = Line { age: 0.0, level: 0.0, slope: 0.0 }
-  while improve(counts, line) is some(better) { line = better }
-  line
+  line = climb(counts, Line { age: 0.0, level: 0.0, slope: 0.0 })
+
+  // A 0% or 100% that the line already accounts for can stall the search, if it's so far off in age
+  // that each step barely tilts the line among the others. So try again without any such sample.
+  others = counts.filter(sample => sample.log_likelihood(line.level_at(sample.age)) < -1e-6)
+  if others.size == counts.size or not has_best_line(others) { return line }
+
+  retry = fit(others)
+  is_likelier = log_likelihood(counts, retry) > log_likelihood(counts, line)
+  if is_likelier { climb(counts, retry) } else { line }
 }

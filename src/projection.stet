@@ -1,8 +1,9 @@
 // Projects the day on which a lot's germination will cross the threshold.
 //
 // A lot's storage can change, so its decline is a straight line in *age* and not in time. Age is in
-// years of storage in the species' reference conditions. It's 0 at the latest test and negative
-// before it, so that however much a lot has aged, the months still to come aren't rounded away.
+// years of storage in the species' reference conditions. Harsh storage can make it so large that an
+// F64 rounds whole months away, so it's counted from the test where the line starts to fall: for a
+// fit, the first with a dead seed, and for a default slope, the latest.
 part proofs/projection
 
 import time { Date }
@@ -41,13 +42,24 @@ spec fn Observation.stands_for(self, replicates: [Test], species: Species) -> Bo
     and identical(@sample.dead, F64(sown) - F64(germinated))
 }
 
-// Whether the observations are in order of date, and each one's age is what the storage since then
-// leaves of the next one's.
-spec fn is_timeline(history: [Observation]) -> Bool {
-  (history.last() is some(latest) and latest.sample.age == 0.0) and every i in 1..history.size {
-    history[i - 1].day < history[i].day
-      and identical(history[i - 1].sample.age, history[i].age_on(history[i - 1].day))
-  }
+spec fn have_rising_days(history: [Observation]) -> Bool {
+  every i in 1..history.size { history[i - 1].day < history[i].day }
+}
+
+// Whether the age is 0 at `origin`, and changes between each two dates as their storage says.
+spec fn is_aged_from(history: [Observation], origin: Int) -> Bool {
+  0 <= origin < history.size
+    and history[origin].sample.age == 0.0
+    and (every i in 1..origin + 1 { history[i].sets_earlier_age(history[i - 1]) })
+    and every i in origin + 1..history.size { history[i].has_aged_since(history[i - 1]) }
+}
+
+spec fn Observation.sets_earlier_age(self, earlier: Observation) -> Bool {
+  identical(earlier.sample.age, @age_on(earlier.day))
+}
+
+spec fn Observation.has_aged_since(self, earlier: Observation) -> Bool {
+  identical(@sample.age, earlier.sample.age + (@day - earlier.day) * @speed)
 }
 
 // Pools the tests of one date, at age 0. Where they disagree about the conditions, the harshest
@@ -84,8 +96,7 @@ fn in_date_order(tests: [Test]) -> List<Test> {
 fn pool_by_date(tests: [Test], species: Species) -> List<Observation> {
   claim (result.size >= 3) == has_three_dates(tests)
   claim result.is_empty() == tests.is_empty()
-  claim every i in 1..result.size { result[i - 1].day < result[i].day }
-  claim every each in result { each.sample.age == 0.0 }
+  claim have_rising_days(result)
 
   // Every test counts, in the observation of its own date and in no other.
   claim every test in tests {
@@ -126,21 +137,28 @@ fn pool_by_date(tests: [Test], species: Species) -> List<Observation> {
 
 spec fn on_date(tests: [Test], date: Date) -> [Test] { tests.filter(test => test.date == date) }
 
-// Returns one observation for each date, in order, with the lot's age on that date.
-fn observe(tests: [Test], species: Species) -> List<Observation> {
-  claim tests.is_empty() or is_timeline(result)
-  claim differ_only_in_age(result, pool_by_date(tests, species))
+// Returns the observations with their ages, counted from the one at `origin`.
+fn aged_from(pooled: [Observation], origin: Size) -> List<Observation> {
+  require origin < pooled.size
 
-  var history = pool_by_date(tests, species)
-  spec pooled = history
-  for at in reverse 1..history.size {
-    invariant differ_only_in_age(history, pooled)
-    invariant history.size == 0 or history[history.size - 1].sample.age == 0.0
-    invariant every i in at..history.size {
-      identical(history[i - 1].sample.age, history[i].age_on(history[i - 1].day))
-    }
+  claim is_aged_from(result, origin) and differ_only_in_age(result, pooled)
 
-    history[at - 1].sample.age = history[at].age_on(history[at - 1].day)
+  var history = copy pooled
+  history[origin].sample.age = 0.0
+  for at in reverse 0..origin {
+    invariant differ_only_in_age(history, pooled) and history[origin].sample.age == 0.0
+    invariant every i in at + 1..origin + 1 { history[i].sets_earlier_age(history[i - 1]) }
+
+    history[at].sample.age = history[at + 1].age_on(history[at].day)
+  }
+
+  for at in origin + 1..history.size {
+    invariant differ_only_in_age(history, pooled) and history[origin].sample.age == 0.0
+    invariant every i in 1..origin + 1 { history[i].sets_earlier_age(history[i - 1]) }
+    invariant every i in origin + 1..at { history[i].has_aged_since(history[i - 1]) }
+
+    days = history[at].day - history[at - 1].day
+    history[at].sample.age = history[at - 1].sample.age + days * history[at].speed
   }
 
   history
@@ -166,15 +184,25 @@ fn day_at_age(history: [Observation], age: F64) -> F64 {
 const day_slack = 1e-6
 const level_slack = 1e-9
 
-// Whether `line` falls through `level` on `day`, under the storage that the lot was in on that day.
+// Whether `line` falls through `level` on `day`, in the storage between the two tests that it
+// passes `level` between. The first storage reaches back before the first test, and the last goes
+// on.
 spec fn crosses_on(day: F64, history: [Observation], line: Line, level: F64) -> Bool {
   opaque
   any at, each in history {
-    (at == 0 or history[at - 1].day - day_slack <= day)
-      and (at == history.size - 1 or day <= each.day)
-      and line.level_at(each.age_on(day - day_slack)) >= level - level_slack
-      and line.level_at(each.age_on(day + day_slack)) <= level + level_slack
+    (at == 0 or is_not_below(line, history[at - 1].sample.age, level))
+      and (at == history.size - 1 or is_not_above(line, each.sample.age, level) and day <= each.day)
+      and is_not_below(line, each.age_on(day - day_slack), level)
+      and is_not_above(line, each.age_on(day + day_slack), level)
   }
+}
+
+spec fn is_not_below(line: Line, age: F64, level: F64) -> Bool {
+  line.level_at(age) >= level - level_slack
+}
+
+spec fn is_not_above(line: Line, age: F64, level: F64) -> Bool {
+  line.level_at(age) <= level + level_slack
 }
 
 // Whether the numbers are in the ranges for which rounding is proved not to matter. They're far
@@ -187,60 +215,75 @@ fn is_line_in_range(line: Line, level: F64) -> Bool {
   level.abs() <= 10.0
     and line.level.abs() <= 1e4
     and -1e20 <= line.slope <= -1e-20
-    and -1e29 <= line.age <= 0.0
-    and line.slope * line.age <= 1e4
+    and line.age.abs() <= 1e29
+    and -1e4 <= line.slope * line.age <= 1e4
 }
 
 fn Observation.is_in_range(self) -> Bool {
-  @day.abs() <= 3e6 and 1e-27 <= @speed <= 1e22 and -1e29 <= @sample.age <= 0.0
+  @day.abs() <= 3e6 and 1e-27 <= @speed <= 1e22 and @sample.age.abs() <= 1e29
 }
 
 fn crossing_day(history: [Observation], line: Line, level: F64) -> F64 {
-  claim if is_timeline(history) and is_in_range(history, line, level) {
-    crosses_on(result, history, line, level)
-  } by {
-    age = line.age_at(level)
-    at = history.find_where(each => each.sample.age >= age) else history.size - 1
-    prove identical(result, history[at].day_at(age))
-    day_meets_level(history[at], line, level)
-    if at > 0 {
-      prove history[at - 1].sample.age < age
-      day_is_after_last_move(history[at], history[at - 1].day, age)
+  claim every origin in 0..history.size {
+    if is_aged_from(history, origin)
+        and have_rising_days(history)
+        and is_in_range(history, line, level) {
+      crosses_on(result, history, line, level)
     }
+  } by {
+    at = history.find_where(each => each.sample.age >= line.age_at(level)) else history.size - 1
+    prove identical(result, history[at].day_at(line.age_at(level)))
+    anchor_gives_crossing(history, origin, at, line, level)
   }
 
   day_at_age(history, line.age_at(level))
 }
 
+// A lot's line, and the history by whose ages it's drawn.
+data Decline { history: List<Observation>, line: Line, basis: Basis }
+
 // Returns the line that falls from the latest tests at the species' default slope.
-fn default_line(latest: Sample, species: Species) -> Line {
-  Line { age: latest.age, level: latest.level(), slope: -species.default_slope }
+fn default_decline(pooled: [Observation], species: Species, basis: Basis) -> Decline {
+  latest = pooled.size - 1
+  line = Line { age: 0.0, level: pooled[latest].sample.level(), slope: -species.default_slope }
+  Decline { history: aged_from(pooled, latest), line, basis }
 }
 
-fn decline(samples: [Sample], species: Species) -> (Line, Basis) {
-  claim (result.1 == :too_few_tests) == (samples.size < 3)
-  claim if samples.size >= 3 {
-    fall = probit.fit(samples).slope * samples[0].age
-    (result.1 == :fitted) == (fall >= 1e-6)
+fn first_loss(pooled: [Observation]) -> Size {
+  pooled.find_where(each => each.sample.dead > 0.0) else 0
+}
+
+fn decline(pooled: [Observation], species: Species) -> Decline {
+  claim differ_only_in_age(result.history, pooled)
+  claim (result.basis == :too_few_tests) == (pooled.size < 3)
+
+  // With enough tests, the fit is used whenever it falls.
+  claim if pooled.size >= 3 {
+    samples = aged_from(pooled, first_loss(pooled)).map(each => each.sample)
+    fall = -probit.fit(samples).slope * (samples[samples.size - 1].age - samples[0].age)
+    (result.basis == :fitted) == (fall >= 1e-6)
   }
 
-  claim if result.1 == :fitted {
-    identical(result.0, probit.fit(samples))
+  claim if result.basis == :fitted {
+    is_aged_from(result.history, first_loss(pooled))
+      and identical(result.line, probit.fit(result.history.map(each => each.sample)))
   } else {
-    latest = samples[samples.size - 1]
-    identical(result.0, Line {
-      age: latest.age,
-      level: latest.level(),
-      slope: -species.default_slope,
-    })
+    is_aged_from(result.history, pooled.size - 1)
+      and result.line.age == 0.0
+      and identical(result.line.level, pooled[pooled.size - 1].sample.level())
+      and result.line.slope == -species.default_slope
   }
 
-  latest = samples[samples.size - 1]
-  if samples.size < min_test_dates { return (default_line(latest, species), :too_few_tests) }
+  if pooled.size < min_test_dates { return default_decline(pooled, species, :too_few_tests) }
 
+  history = aged_from(pooled, first_loss(pooled))
+  samples = history.map(each => each.sample)
   line = probit.fit(samples)
-  if line.slope * samples[0].age >= min_decline { return (line, :fitted) }
-  (default_line(latest, species), :no_decline)
+  if -line.slope * (samples[samples.size - 1].age - samples[0].age) >= min_decline {
+    return Decline { history, line, basis: :fitted }
+  }
+
+  default_decline(pooled, species, :no_decline)
 }
 
 pub fn project(lot: Lot, threshold: Threshold) -> Projection {
@@ -250,16 +293,14 @@ pub fn project(lot: Lot, threshold: Threshold) -> Projection {
 
   // The crossing is where the lot's line meets the threshold. `decline` says which line that is.
   claim {
-    history = observe(lot.tests, lot.species)
-    (line, basis) = decline(history.map(each => each.sample), lot.species)
+    Decline { history, line, basis } = decline(pool_by_date(lot.tests, lot.species), lot.species)
     level = probit.of_share(F64(threshold) / 100.0)
     result.basis == basis
       and (not is_in_range(history, line, level)
         or crosses_on(result.crossing, history, line, level))
   }
 
-  history = observe(lot.tests, lot.species)
-  (line, basis) = decline(history.map(each => each.sample), lot.species)
+  Decline { history, line, basis } = decline(pool_by_date(lot.tests, lot.species), lot.species)
   level = probit.of_share(F64(threshold) / 100.0)
   Projection { crossing: crossing_day(history, line, level), basis }
 }

@@ -139,6 +139,22 @@ test "a spell of extreme storage in the past doesn't blur the crossing" {
   expect years_after("2020-01-01", project(lot, 85)).is_near(12.168, 0.001)
 }
 
+// The 100% long before and the 0% long after fit the other tests' line, so they shouldn't move it.
+test "extreme storage before or after a decline doesn't move its fitted crossing" {
+  harsh = Conditions {
+    temperature: each(-20.0, 20.0, 60.0, 100.0),
+    moisture: each(5.0, 60.0, 100.0),
+  }
+
+  falling: List<Test> = [tested("2005-01-01", 90), tested("2010-01-01", 70)]
+  plain = [tested("2000-01-01", 99)] + falling
+  before = [tested("1800-01-01", 100), tested("2000-01-01", 99, harsh)] + falling
+  after = [tested("2200-01-01", 0, harsh)]
+  var lot = barley(each(before, plain + after, before + after))
+  lot.species.cw = 10.0
+  expect project(lot, 85).crossing.is_near(project(barley(plain), 85).crossing, 0.001)
+}
+
 test "storage that was briefly far damper leaves the default slope's crossing exact" {
   (dry, wet) = (
     Conditions { temperature: 0.0, moisture: 0.0 },
@@ -159,10 +175,10 @@ test "the crossing's proof covers any line that's neither all but flat nor absur
   species: Species,
   threshold: Threshold,
 ) {
-  history = observe([first] + rest, species)
-  (line, basis) = decline(history.map(each => each.sample), species)
+  Decline { history, line, basis } = decline(pool_by_date([first] + rest, species), species)
   level = probit.of_share(F64(threshold) / 100.0)
-  is_steep =
-    basis == :fitted and (line.slope * history[0].sample.age > 1000.0 or line.slope < -1e20)
+  is_steep = basis == :fitted
+    and (-line.slope * (history[history.size - 1].sample.age - history[0].sample.age) > 1000.0
+      or line.slope < -1e20)
   if line.slope <= -1e-20 and not is_steep { expect is_in_range(history, line, level) }
 }

@@ -81,23 +81,117 @@ proof fn later_date_has_later_day(a: Date, b: Date) {
   prove a.day_number() < b.day_number()
 }
 
-proof fn day_meets_level(each: Observation, line: Line, level: F64) {
-  require each.is_in_range(), is_line_in_range(line, level)
-  require each.sample.age == 0.0 or each.sample.age >= line.age_at(level)
+// The most that rounding can move an age.
+spec fn blur(age: F64) -> F64 { 1e-14 * age.abs() }
 
-  spec day = each.day_at(line.age_at(level))
-  claim line.age_at(level).abs() <= 1e30
-  claim line.level_at(each.age_on(day - day_slack)) >= level - level_slack
-  claim line.level_at(each.age_on(day + day_slack)) <= level + level_slack
-  claim if line.age_at(level) <= each.sample.age { day <= each.day }
+proof fn day_has_its_age(each: Observation, age: F64) {
+  require each.is_in_range(), age.abs() <= 1e30
+  require each.sample.age.abs() <= 2.0 * age.abs() + 1e7 * each.speed
 
-  prove line.slope * line.age_at(level) <= 2.1e4
-  prove line.slope * each.sample.age <= 2.2e4
+  spec day = each.day_at(age)
+  claim each.age_on(day - day_slack) <= age + blur(age) by {
+    cases age >= 0.0
+    cases each.sample.age >= 0.0
+  }
+
+  claim each.age_on(day + day_slack) >= age - blur(age) by {
+    cases age >= 0.0
+    cases each.sample.age >= 0.0
+  }
+
+  claim each.age_on(day - day_slack).abs() <= 1e31 and each.age_on(day + day_slack).abs() <= 1e31
+  claim if age <= each.sample.age { day <= each.day }
 }
 
-proof fn day_is_after_last_move(each: Observation, earlier: F64, age: F64) {
-  require each.is_in_range(), -3e6 <= earlier <= each.day
-  require age.abs() <= 1e30, each.age_on(earlier) < age
+proof fn line_only_falls(line: Line, younger: F64, older: F64) {
+  require line.level.abs() <= 1e4, -1e20 <= line.slope <= -1e-20, line.age.abs() <= 1e29
+  require -1e31 <= younger <= older <= 1e31
 
-  claim earlier - day_slack <= each.day_at(age) by { cases age <= each.sample.age }
+  claim line.level_at(younger) >= line.level_at(older)
+
+  prove younger - line.age <= older - line.age
+  prove line.slope * (younger - line.age) >= line.slope * (older - line.age)
+}
+
+proof fn age_has_its_level(line: Line, level: F64) {
+  require is_line_in_range(line, level)
+
+  spec age = line.age_at(level)
+  claim age.abs() <= 1e30
+  claim is_not_below(line, age + blur(age), level) by {
+    cases age >= 0.0
+    cases line.age >= 0.0
+  }
+
+  claim is_not_above(line, age - blur(age), level) by {
+    cases age >= 0.0
+    cases line.age >= 0.0
+  }
+
+  prove -2.1e4 <= line.slope * age <= 2.1e4
+}
+
+proof fn level_on_each_side(line: Line, level: F64, other: F64) {
+  require is_line_in_range(line, level), other.abs() <= 1e31
+
+  spec age = line.age_at(level)
+  claim if other <= age or other <= age + blur(age) { is_not_below(line, other, level) }
+  claim if other >= age or other >= age - blur(age) { is_not_above(line, other, level) }
+
+  age_has_its_level(line, level)
+  prove -1e31 <= age - blur(age) <= age <= age + blur(age) <= 1e31
+  if other <= age + blur(age) { line_only_falls(line, other, age + blur(age)) }
+  if other >= age - blur(age) { line_only_falls(line, age - blur(age), other) }
+}
+
+proof fn age_has_the_sign_of_its_side(history: [Observation], origin: Int, at: Int) {
+  decreases (at - origin).abs()
+  require is_aged_from(history, origin), have_rising_days(history), 0 <= at < history.size
+  require every each in history { each.is_in_range() }
+
+  claim if at <= origin { history[at].sample.age <= 0.0 } else { history[at].sample.age >= 0.0 }
+
+  if at < origin { age_has_the_sign_of_its_side(history, origin, at + 1) }
+  if at > origin { age_has_the_sign_of_its_side(history, origin, at - 1) }
+}
+
+// `at` is the first observation that's as old as the crossing, or else the last.
+proof fn anchor_gives_crossing(
+  history: [Observation],
+  origin: Int,
+  at: Int,
+  line: Line,
+  level: F64,
+) {
+  spec age = line.age_at(level)
+
+  require is_aged_from(history, origin),
+    have_rising_days(history),
+    is_in_range(history, line, level)
+  require 0 <= at < history.size, at == 0 or not history[at - 1].sample.age >= age
+  require at == history.size - 1 or history[at].sample.age >= age
+
+  claim crosses_on(history[at].day_at(age), history, line, level)
+
+  each = history[at]
+  age_has_its_level(line, level)
+  prove each.is_in_range()
+  age_has_the_sign_of_its_side(history, origin, at)
+  if at > 0 {
+    prove history[at - 1].is_in_range()
+    age_has_the_sign_of_its_side(history, origin, at - 1)
+    level_on_each_side(line, level, history[at - 1].sample.age)
+  }
+
+  if at > origin {
+    prove each.has_aged_since(history[at - 1])
+    prove each.sample.age.abs() <= 2.0 * age.abs() + 1e7 * each.speed
+  } else {
+    prove each.sample.age.abs() <= age.abs()
+  }
+
+  day_has_its_age(each, age)
+  level_on_each_side(line, level, each.sample.age)
+  level_on_each_side(line, level, each.age_on(each.day_at(age) - day_slack))
+  level_on_each_side(line, level, each.age_on(each.day_at(age) + day_slack))
 }
