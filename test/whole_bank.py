@@ -3,6 +3,7 @@
 that arrives with a plain model of SPEC.md. Pass a number of lots to try another size."""
 import email
 import email.policy
+import math
 import os
 import random
 import re
@@ -10,25 +11,45 @@ import socketserver
 import subprocess
 import sys
 import threading
+from collections import namedtuple
 from datetime import date, timedelta
 from statistics import NormalDist
 
 LOT_COUNT = int(sys.argv[1]) if len(sys.argv) > 1 else 10_000
 TODAY, HORIZON_END = date(2027, 1, 7), date(2029, 1, 7)
-THRESHOLD, DEFAULT_SLOPE = 0.85, 0.04
+THRESHOLD = 0.85
 normal = NormalDist()
 rng = random.Random(1)
 
+Species = namedtuple("Species", "name default_slope temperature moisture cw")
+Test = namedtuple("Test", "on sown germinated temperature moisture")
+SPECIES = [Species("Zea mays", 0.04, -18, 5, 5.0), Species("Allium cepa", 0.25, 4, 6, 3.5)]
+STORES = [(-18, 5), (-18, 7.5), (-10, 5), (4, 6), (-80, 5), (-18, 2.5)]
 
-def draw_tests():
-    """Returns (date, sown, germinated) for a few different dates, in order."""
-    start, slope = rng.uniform(1.2, 2.6), rng.uniform(0, 0.04)
-    tests = []
+
+def speed(species, temperature, moisture):
+    """Returns how many times faster seeds age here than in the species' own conditions."""
+
+    def longevity(t, m):
+        t, m = max(t, -20), max(m, 3)
+        return m**-species.cw / 10 ** (0.0329 * t + 0.000478 * t * t)
+
+    return longevity(species.temperature, species.moisture) / longevity(temperature, moisture)
+
+
+def draw_tests(species):
+    """Returns tests on a few dates, in order. Some have replicates, and some lots change store."""
+    level, slope = rng.uniform(1.2, 2.6), rng.uniform(0, species.default_slope / 2)
+    tests, store, before = [], STORES[0], 0
     for day in sorted(rng.sample(range(14_000), rng.randrange(8))):
-        sown = rng.choice([25, 50, 100, 200])
-        share = normal.cdf(start - slope * day / 365.25)
-        germinated = sum(rng.random() < share for _ in range(sown))
-        tests.append((TODAY - timedelta(14_000 - day), sown, germinated))
+        if rng.random() < 0.3:
+            store = rng.choice(STORES)
+        level = max(0, level - slope * speed(species, *store) * (day - before) / 365.25)
+        before = day
+        for place in [store, rng.choice(STORES)][: rng.choice([1, 1, 1, 2])]:
+            sown = rng.choice([25, 50, 100, 200])
+            germinated = sum(rng.random() < normal.cdf(level) for _ in range(sown))
+            tests.append(Test(TODAY - timedelta(14_000 - day), sown, germinated, *place))
     return tests
 
 
@@ -49,31 +70,54 @@ def regress(points):
     return level, slope
 
 
-def project(tests):
-    """Returns the crossing, in years after the latest test, and the lot's mark."""
-    points = [((on - tests[-1][0]).days / 365.25, n, k) for on, n, k in tests]
+def project(species, tests):
+    """Returns the crossing, in days after the latest test, and the lot's mark."""
+    dates = sorted({test.on for test in tests})
+    groups = [[test for test in tests if test.on == on] for on in dates]
+    speeds = [max(speed(species, *test[3:]) for test in group) for group in groups]
+    days = [(on - dates[-1]).days for on in dates]
+    periods = list(zip([-math.inf, *days[:-1]], [*days[:-1], math.inf], speeds))
+
+    def age(day):
+        """Returns the years that the lot ages from its latest test to this day."""
+        clamp = lambda x, start, end: max(start, min(x, end))
+        return sum((clamp(day, a, b) - clamp(0, a, b)) * v for a, b, v in periods) / 365.25
+
+    points = [
+        (age(day), sum(test.sown for test in group), sum(test.germinated for test in group))
+        for day, group in zip(days, groups)
+    ]
     moved_in = [(x, n, max(0.5, min(k, n - 0.5))) for x, n, k in points]
+    level, slope = normal.inv_cdf(moved_in[-1][2] / moved_in[-1][1]), -species.default_slope
     mark = "default slope (too few tests)"
-    if len(tests) >= 3:
+    if len(dates) >= 3:
         # No lot here dies outright, so there's a best line unless only one end has dead seeds.
         with_dead = [at for at, (_, n, k) in enumerate(points) if k < n]
-        level, slope = regress(moved_in if with_dead in ([], [0], [len(tests) - 1]) else points)
-        if slope * points[0][0] >= 1e-6:
-            return (normal.inv_cdf(THRESHOLD) - level) / slope, ""
+        fit = regress(moved_in if with_dead in ([], [0], [len(dates) - 1]) else points)
         mark = "default slope (no decline)"
-    _, sown, germinated = moved_in[-1]
-    return (normal.inv_cdf(germinated / sown) - normal.inv_cdf(THRESHOLD)) / DEFAULT_SLOPE, mark
+        if fit[1] * points[0][0] >= 1e-6:
+            (level, slope), mark = fit, ""
+
+    # Search for the last day that starts at or above the threshold, where the program solves for it.
+    above, below = -(2**22), 2**22
+    while below - above > 1:
+        day = (above + below) // 2
+        if level + slope * age(day) >= normal.inv_cdf(THRESHOLD):
+            above = day
+        else:
+            below = day
+    return above, mark
 
 
-def reminder(tests):
+def reminder(species, tests):
     """Returns the lot's date and notes, or None if it isn't flagged."""
     if not tests:
         return TODAY.replace(day=1).isoformat(), "never tested"
-    latest, sown, germinated = tests[-1]
-    years, mark = project(tests)
-    if germinated / sown < THRESHOLD:
-        years, mark = min(years, 0), ", ".join(filter(None, ["below threshold", mark]))
-    day = int((latest.toordinal() + years * 365.25) // 1)
+    latest = tests[-1].on
+    days, mark = project(species, tests)
+    if any(test.on == latest and test.germinated / test.sown < THRESHOLD for test in tests):
+        days, mark = min(days, 0), ", ".join(filter(None, ["below threshold", mark]))
+    day = latest.toordinal() + days
     if day > date.max.toordinal():
         return None
 
@@ -110,14 +154,16 @@ def write_csv(name, header, rows):
 lot_rows, test_rows, expected = [], [], {}
 for number in range(LOT_COUNT):
     lot, curator, seeds = f"L{number}", f"c{rng.randrange(20)}@bank.example", rng.randrange(9000)
-    tests = draw_tests()
-    lot_rows.append(f"{lot},A{number},Zea mays,{curator},{seeds}")
-    test_rows += [f"{lot},{on},{sown},{germinated},-18,5" for on, sown, germinated in tests]
-    if flagged := reminder(tests):
+    species = rng.choice(SPECIES)
+    tests = draw_tests(species)
+    lot_rows.append(f"{lot},A{number},{species.name},{curator},{seeds}")
+    test_rows += [",".join(map(str, [lot, *test])) for test in tests]
+    if flagged := reminder(species, tests):
         expected.setdefault(curator, []).append((flagged[0], lot, f"{seeds:,}", flagged[1]))
 
 rng.shuffle(test_rows)
-write_csv("species", "species,default_slope,temperature,moisture", ["Zea mays,0.04,-18,5"])
+species_rows = [",".join(map(str, species)) for species in SPECIES]
+write_csv("species", "species,default_slope,temperature,moisture,cw", species_rows)
 write_csv("lots", "lot,accession,species,curator,seeds_remaining", lot_rows)
 write_csv("tests", "lot,date,sown,germinated,temperature,moisture", test_rows)
 
