@@ -146,7 +146,6 @@ fn aged_from(pooled: [Observation], origin: Size) -> List<Observation> {
   var history = copy pooled
   history[origin].sample.age = 0.0
   for at in reverse 0..origin {
-    invariant differ_only_in_age(history, pooled) and history[origin].sample.age == 0.0
     invariant every i in at + 1..origin + 1 { history[i].sets_earlier_age(history[i - 1]) }
 
     history[at].sample.age = history[at + 1].age_on(history[at].day)
@@ -154,7 +153,6 @@ fn aged_from(pooled: [Observation], origin: Size) -> List<Observation> {
 
   for at in origin + 1..history.size {
     invariant differ_only_in_age(history, pooled) and history[origin].sample.age == 0.0
-    invariant every i in 1..origin + 1 { history[i].sets_earlier_age(history[i - 1]) }
     invariant every i in origin + 1..at { history[i].has_aged_since(history[i - 1]) }
 
     days = history[at].day - history[at - 1].day
@@ -232,7 +230,6 @@ fn crossing_day(history: [Observation], line: Line, level: F64) -> F64 {
     }
   } by {
     at = history.find_where(each => each.sample.age >= line.age_at(level)) else history.size - 1
-    prove identical(result, history[at].day_at(line.age_at(level)))
     anchor_gives_crossing(history, origin, at, line, level)
   }
 

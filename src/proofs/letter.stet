@@ -13,8 +13,5 @@ proof fn join_has_each_part(parts: [[u8]], separator: [u8], part: [u8]) {
   } else {
     earlier = parts[..parts.size - 1]
     join_has_each_part(earlier, separator, part)
-    prove every at in 0..=joined.size {
-      if appears_at(earlier.join(separator), part, at) { appears_at(joined, part, at) }
-    }
   }
 }

@@ -35,7 +35,6 @@ proof fn three_runs(tests: [Test], in_order: [Test]) {
   runs_of_dates(in_order)
   if runs.size >= 3 {
     prove tests.has(runs[0][0]) and tests.has(runs[1][0]) and tests.has(runs[2][0])
-    prove runs[0][0].date < runs[1][0].date < runs[2][0].date
   }
 }
 
@@ -76,9 +75,6 @@ proof fn later_date_has_later_day(a: Date, b: Date) {
   require a < b
 
   claim F64(a.day_number()) < F64(b.day_number())
-
-  time.epoch_day_is_monotonic(a, b)
-  prove a.day_number() < b.day_number()
 }
 
 // The most that rounding can move an age.
@@ -108,9 +104,6 @@ proof fn line_only_falls(line: Line, younger: F64, older: F64) {
   require -1e31 <= younger <= older <= 1e31
 
   claim line.level_at(younger) >= line.level_at(older)
-
-  prove younger - line.age <= older - line.age
-  prove line.slope * (younger - line.age) >= line.slope * (older - line.age)
 }
 
 proof fn age_has_its_level(line: Line, level: F64) {
@@ -118,17 +111,9 @@ proof fn age_has_its_level(line: Line, level: F64) {
 
   spec age = line.age_at(level)
   claim age.abs() <= 1e30
-  claim is_not_below(line, age + blur(age), level) by {
-    cases age >= 0.0
-    cases line.age >= 0.0
-  }
+  claim is_not_below(line, age + blur(age), level) by { cases line.age >= 0.0 }
 
-  claim is_not_above(line, age - blur(age), level) by {
-    cases age >= 0.0
-    cases line.age >= 0.0
-  }
-
-  prove -2.1e4 <= line.slope * age <= 2.1e4
+  claim is_not_above(line, age - blur(age), level)
 }
 
 proof fn level_on_each_side(line: Line, level: F64, other: F64) {
@@ -139,7 +124,6 @@ proof fn level_on_each_side(line: Line, level: F64, other: F64) {
   claim if other >= age or other >= age - blur(age) { is_not_above(line, other, level) }
 
   age_has_its_level(line, level)
-  prove -1e31 <= age - blur(age) <= age <= age + blur(age) <= 1e31
   if other <= age + blur(age) { line_only_falls(line, other, age + blur(age)) }
   if other >= age - blur(age) { line_only_falls(line, age - blur(age), other) }
 }
@@ -174,7 +158,6 @@ proof fn anchor_gives_crossing(
   claim crosses_on(history[at].day_at(age), history, line, level)
 
   each = history[at]
-  age_has_its_level(line, level)
   prove each.is_in_range()
   age_has_the_sign_of_its_side(history, origin, at)
   if at > 0 {
