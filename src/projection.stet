@@ -26,8 +26,9 @@ pub data Projection { crossing: F64, basis: Basis }
 data Observation { day: F64, speed: F64, sample: Sample }
 
 // Returns the lot's age on a day of the storage that led up to this observation.
-fn Observation.age_on(self, day: F64) -> F64 { @sample.age + (day - @day) * @speed }
+spec fn Observation.age_on(self, day: F64) -> F64 { @sample.age + (day - @day) * @speed }
 
+// Returns the day on which that storage gives the lot this age.
 fn Observation.day_at(self, age: F64) -> F64 { @day + (age - @sample.age) / @speed }
 
 // Whether this observation has the date, all the seeds and the harshest storage of these tests.
@@ -83,6 +84,12 @@ pub spec fn has_three_dates(tests: [Test]) -> Bool {
     any b in tests {
       any c in tests { a.date < b.date < c.date }
     }
+  }
+}
+
+spec fn is_in_order(tests: [Test]) -> Bool {
+  every i in 0..tests.size {
+    every j in 0..i { tests[j].date <= tests[i].date }
   }
 }
 
@@ -148,7 +155,8 @@ fn aged_from(pooled: [Observation], origin: Size) -> List<Observation> {
   for at in reverse 0..origin {
     invariant every i in at + 1..origin + 1 { history[i].sets_earlier_age(history[i - 1]) }
 
-    history[at].sample.age = history[at + 1].age_on(history[at].day)
+    days = history[at].day - history[at + 1].day
+    history[at].sample.age = history[at + 1].sample.age + days * history[at + 1].speed
   }
 
   for at in origin + 1..history.size {
@@ -182,9 +190,8 @@ fn day_at_age(history: [Observation], age: F64) -> F64 {
 const day_slack = 1e-6
 const level_slack = 1e-9
 
-// Whether `line` falls through `level` on `day`, in the storage between the two tests that it
-// passes `level` between. The first storage reaches back before the first test, and the last goes
-// on.
+// Whether `line` falls through `level` on `day`. The storage that counts is that between the test
+// before it does so and the test after, or else the first or the last, where there's only one.
 spec fn crosses_on(day: F64, history: [Observation], line: Line, level: F64) -> Bool {
   opaque
   any at, each in history {
@@ -246,6 +253,7 @@ fn default_decline(pooled: [Observation], species: Species, basis: Basis) -> Dec
   Decline { history: aged_from(pooled, latest), line, basis }
 }
 
+// Returns the position of the first date with a dead seed, or 0 if there's none.
 fn first_loss(pooled: [Observation]) -> Size {
   pooled.find_where(each => each.sample.dead > 0.0) else 0
 }

@@ -2,12 +2,6 @@
 // its crossing.
 part of projection
 
-spec fn is_in_order(tests: [Test]) -> Bool {
-  every i in 0..tests.size {
-    every j in 0..i { tests[j].date <= tests[i].date }
-  }
-}
-
 proof fn runs_of_dates(tests: [Test]) {
   decreases tests.size
   require is_in_order(tests)
