@@ -1,6 +1,11 @@
 # Notes
 
 ## Open questions about the spec
+- **Should a lot be credited for storage that its tests don't bear out?** The fit trusts each row's
+  conditions, so a lot that seems to have survived harsh storage is projected to last far longer. At
+  -20 °C and 5%, tests of 98%, 94% and 86% in 2005, 2015 and 2025 are due in November 2025. If the
+  second row says 15% by mistake, they're due in 2788, and the lot isn't flagged until a test fails.
+  The spec gives no limit, so none is applied. A cap on that credit, or a mark, would be safer.
 - **What if a lot's tests show no decline?** A level or rising line never crosses the threshold, so
   the lot would never be flagged. It uses its species' default slope, and is marked "no decline".
 - **What if a lot has no tests at all?** There's nothing to start a default slope from. It's due in
@@ -31,7 +36,8 @@
 - Storage colder than -20 °C or drier than 3% counts as just that, since the equation isn't known to
   hold beyond them.
 - A line that's already below the threshold at the first test is followed backward, so a date can be
-  older than the lot. One before the year 0 is shown as 0000-01-01.
+  older than the lot. One before the year 0 is shown as 0000-01-01, and one after 9999 counts as
+  9999-12-01.
 - A lot is within the horizon if its rounded date is on or before the horizon's last day.
 - Lots with the same date are in the order of the lots file. A curator with nothing due gets no mail.
 - Curators' addresses are compared and used in lower case. Species names ignore case. Lot ids don't.

@@ -53,19 +53,47 @@ made up. A test's temperature and moisture are those of the lot's storage since 
   test's month. A lot with no tests is due now.
 
 ## What's proved
-- A lot's date is the first of a month, and is never after its projected crossing, unless that's
-  before the year 0.
-- A lot is flagged if its projected crossing is within the horizon, if a test on its latest date is
-  below the threshold, or if it has no tests. Any other flagged lot has a date within the horizon.
-- Each such lot is in exactly one planned message, which is its own curator's and is sorted by date.
-- A lot with only one or two tests is recorded as having too few.
-- A dry run sends nothing. A real run makes as many attempts as it has messages, and exits with 0
-  only if the relay accepted every one.
+These hold of any run that doesn't crash or hang.
+
+**The crossing**
+- Every test is counted on its own date, and a date's harshest storage is the one used.
+- A tested lot has too few tests exactly when they're on under three dates. Such a lot, and one
+  whose fit doesn't fall, goes down from its latest result at its species' default slope. Any other
+  uses the fit of all its tests.
+- The crossing is where that line meets the threshold's level, across any changes of storage, to
+  within a tenth of a second and a billionth of a probit. This leaves out a line that falls by under
+  1e-20 probits a year, and numbers far beyond a real lot's, such as a fall of 10,000 probits.
+  `is_in_range`, in src/projection.stet, has the limits.
+
+**Flags and dates**
+- A lot is flagged exactly when it has no tests, or a test on its latest date is below the threshold,
+  or it crosses in or before the month in which the horizon ends.
+- Its date is the first of the month of its crossing, or of its failed latest test if that's earlier.
+  With no tests, it's the first of this month. A crossing outside the years 0 to 9999 counts as the
+  nearer end of them.
+
+**Messages**
+- Each flagged lot is listed exactly once, in its own curator's message, which is sorted by date.
+- The message's table is made from one row for each of its lots, in that order. A row has the lot's
+  date, id and remaining seeds, and each mark that applies, such as "default slope (too few tests)".
+
+**A run**
+- A row that can't be parsed or is refused fails its file, and then nothing is sent. Adding a lot or
+  a test loses no other, and a test goes to the lot that it names.
+- All the lots that were read are planned, or with `--only`, all of that curator's.
+- Unless it's refused, a real run tries each planned message once, addressed to its curator alone,
+  and sends nothing else. It exits with 0 only if the relay accepted every one. A dry run sends
+  nothing.
 
 ## What's only tested
-- The crossing itself: the fit, the default slope and the scaling for storage. The fit is compared
-  with a published regression, and the mail for 10,000 lots with a separate model's.
-- Reading the files, `--only`, the wording and marks in a message, and addressing it to its curator.
-- TLS and the login are only tested against a simulated relay.
+- That the fit is the likeliest line, the conversion of a percentage to probits, and the equation
+  for storage. The proofs take their answers as given. They're compared with a published regression
+  and tables, and the mail for 10,000 lots in changing storage with a separate model's.
+- That ordinary lots are within the limits of the crossing's proof.
+- Parsing the files: that no row is skipped, which rows are refused, that each bad one is named, and
+  that a species gets its own row's values.
+- The wording and layout of a message, what a dry run prints, and naming a curator who was missed.
+- That valid files and options are accepted, and that the mail library delivers what it's given. TLS
+  and the login are only tested against a simulated relay.
 
 Each value's range is checked as it's read. NOTES.md has the open questions and the finer rules.
