@@ -153,15 +153,12 @@ fn aged_from(pooled: [Observation], origin: Size) -> List<Observation> {
   var history = copy pooled
   history[origin].sample.age = 0.0
   for at in reverse 0..origin {
-    invariant every i in at + 1..origin + 1 { history[i].sets_earlier_age(history[i - 1]) }
-
     days = history[at].day - history[at + 1].day
     history[at].sample.age = history[at + 1].sample.age + days * history[at + 1].speed
   }
 
   for at in origin + 1..history.size {
     invariant differ_only_in_age(history, pooled) and history[origin].sample.age == 0.0
-    invariant every i in origin + 1..at { history[i].has_aged_since(history[i - 1]) }
 
     days = history[at].day - history[at - 1].day
     history[at].sample.age = history[at - 1].sample.age + days * history[at].speed

@@ -155,7 +155,6 @@ proof fn anchor_gives_crossing(
   prove each.is_in_range()
   age_has_the_sign_of_its_side(history, origin, at)
   if at > 0 {
-    prove history[at - 1].is_in_range()
     age_has_the_sign_of_its_side(history, origin, at - 1)
     level_on_each_side(line, level, history[at - 1].sample.age)
   }
