@@ -128,6 +128,10 @@ pub fn flag(lot: Lot, policy: Policy) -> Reminder? {
       and basis == projection.basis
   }
 
+  claim if not lot.tests.is_empty() and project(lot, policy.threshold).crossing < F64(first_day) {
+    result is some(reminder) and reminder.due.day_number() == first_day
+  }
+
   // Only a failed test can bring the date forward from the month of the crossing.
   claim if result is some(reminder) and not lot.tests.is_empty() {
     is_by_month_of(project(lot, policy.threshold).crossing, reminder.due)

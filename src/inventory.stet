@@ -98,11 +98,15 @@ pub fn Inventory.all_lots(self) -> List<Lot> {
 }
 
 pub fn Inventory.read_species(edit self, text: Str) {
+  claim if succeeds { each_row returned _ }
+
   each_row<SpeciesRow>(text, row => @add_species(row))
 }
 
 // Call this after `read_species`.
 pub fn Inventory.read_lots(edit self, text: Str) {
+  claim if succeeds { each_row returned _ }
+
   each_row<LotRow>(text, row => @add_lot(row))
 
   // An export that came out empty mustn't pass for a bank with nothing due.
@@ -111,6 +115,8 @@ pub fn Inventory.read_lots(edit self, text: Str) {
 
 // Call this after `read_lots`, once for each file of tests.
 pub fn Inventory.read_tests(edit self, text: Str, today: Date) {
+  claim if succeeds { each_row returned _ }
+
   each_row<TestRow>(text, row => @add_test(row, today))
 }
 
