@@ -1,7 +1,7 @@
 // These tests run the real main on a simulated machine.
 import server/scenarios {
   CommandResult, checkpoint, mail_relay_address, run_command, set_peer, set_peer_behavior, Behavior,
-  write_file,
+  start_command, write_file,
 }
 
 const species_csv: [u8] = embed "../example/species.csv"
@@ -18,9 +18,9 @@ fn with_bank(scene: fn()) {
   scenarios.run(main, autostart: false, settings: settings, files: files, scene)
 }
 
-fn regrow(arguments: Str = "") -> CommandResult {
-  run_command("--species species --lots lots --today 2027-01-07 tests {arguments}")
-}
+const bank_arguments = "--species species --lots lots --today 2027-01-07 tests"
+
+fn regrow(arguments: Str = "") -> CommandResult { run_command("{bank_arguments} {arguments}") }
 
 fn preview(arguments: Str = "") -> CommandResult { regrow("--dry-run {arguments}") }
 
@@ -140,6 +140,17 @@ test "a refused address doesn't hold up the other curators" with scenarios {
       stderr: "regrow: couldn't send 2 lots to ann@bank.example: "
         + "the relay answered 550 as the scene has it\n",
     }
+  })
+}
+
+test "every curator is mailed even if nobody reads the output" with scenarios {
+  with_bank(() => {
+    since = checkpoint()
+    process = start_command("{bank_arguments} --from seeds@bank.example")
+    process.close_output()
+    exit_code = process.wait_for_exit(1m)
+    for curator in curators { expect since.outgoing_calls("MAIL {curator}").size == 1 }
+    expect exit_code == 0
   })
 }
 
