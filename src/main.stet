@@ -166,6 +166,10 @@ fn run(options: Options) -> u8 {
   claim if options.dry_run { mail.send never called }
   claim if succeeds and result == 0 and not options.dry_run { send_all returned true }
 
+  // Any other way to print ends the program if the reader has gone, and would lose the later mails.
+  claim never uses Stdout except [io.write_stdout, print_message]
+  claim if not options.dry_run { print_message never called }
+
   // There's one plan, of all the lots that were read, or all of the chosen curator's.
   claim messages.plan.calls.size <= 1
   claim before messages.plan(lots, policy) {
