@@ -46,3 +46,5 @@
   at the first file that has a bad row.
 - A message is tried once. If the relay takes it and never confirms, it's reported as "may not have
   sent", and counts as a failure.
+- A run goes on mailing if its output can't be written, as after `| head`. The lines that it
+  couldn't print go to standard error, and don't change the exit code.

@@ -48,6 +48,11 @@ fn refusal(reason: Str) -> Refusal { Refusal { reasons: [reason] } }
 
 fn complain(message: Str) { _ = io.report(1, "regrow: {system.unquoted_line(message)}") }
 
+// Prints a line, or if it can't, as after `| head`, reports it on standard error and carries on.
+fn announce(line: Str) {
+  io.write_stdout("{line}\n") catch e { complain("{line} ({e.unquoted()})") }
+}
+
 fn local_date() -> Date {
   here = zone.local(system.time_zone()) catch e { fail refusal("{e}, so pass --today") }
   here.to_local(Clock.now()).date
@@ -146,7 +151,7 @@ fn send_all(mailer: Mailer, planned: [Message], policy: Policy) -> Bool {
     what = "{letter.lot_count(message)} to {message.curator}"
     outcome = mailer.send(message, policy)
     match outcome {
-      :sent => Console.print("Sent {what}.")
+      :sent => announce("Sent {what}.")
       :not_sent(reason) => complain("couldn't send {what}: {reason}")
       :unconfirmed => complain("may not have sent {what}: the relay didn't confirm it")
     }
@@ -201,7 +206,7 @@ fn run(options: Options) -> u8 {
     return 1
   }
 
-  if planned.is_empty() { Console.print("No lots are due by {policy.horizon_end}.") }
+  if planned.is_empty() { announce("No lots are due by {policy.horizon_end}.") }
   0
 }
 

@@ -151,6 +151,7 @@ test "every curator is mailed even if nobody reads the output" with scenarios {
     exit_code = process.wait_for_exit(1m)
     for curator in curators { expect since.outgoing_calls("MAIL {curator}").size == 1 }
     expect exit_code == 0
+    for curator in curators { expect process.stderr().contains("lots to {curator}.") }
   })
 }
 
