@@ -1,3 +1,4 @@
+import ./lots { Germinated, Sown }
 import ./samples { barley, cold, date, tested }
 import ./storage { Conditions }
 
@@ -57,6 +58,33 @@ test "level or rising tests use the default slope" {
 test "a lot that has always germinated in full still gets a date" {
   tests = ["2000-01-01", "2010-01-01", "2020-01-01"].map(on => tested(on, 100))
   expect years_after("2020-01-01", project(barley(tests), 85)).is_near(30.788, 0.001)
+}
+
+// Returns a lot with these counts of germinated and sown seeds, from 2000 on and a decade apart.
+fn counted(counts: [(Germinated, Sown)]) -> Lot {
+  var tests = List<Test>()
+  for at, (germinated, sown) in counts {
+    tests.push(Test { date: date("{2000 + 10 * at}-01-01"), sown, germinated, conditions: cold })
+  }
+
+  barley(tests)
+}
+
+test "sowing fewer seeds doesn't turn full germination into a decline" {
+  earlier: (Germinated, Sown) = each((101, 101), (400, 400))
+  projection = project(counted([earlier, (100, 100), (100, 100)]), 85)
+  expect projection.basis == :no_decline
+  expect years_after("2020-01-01", projection).is_near(30.788, 0.001)
+}
+
+expect project(counted([(99, 100), (25, 25), (49, 49)]), 85).basis == :no_decline
+
+test "a fall from 100% isn't hidden by small early tests" {
+  expect project(counted([(25, 25), (25, 25), (197, 200)]), 85).basis == :fitted
+
+  // It lost 6 points in a decade, and has 9 left.
+  projection = project(counted([(10, 10), (10, 10), (376, 400)]), 85)
+  expect 0.0 < years_after("2020-01-01", projection) < 15.0
 }
 
 test "the smallest default slope doesn't round to nothing" {
