@@ -78,6 +78,7 @@ test "sowing fewer seeds doesn't turn full germination into a decline" {
 }
 
 expect project(counted([(99, 100), (25, 25), (49, 49)]), 85).basis == :no_decline
+expect project(counted([(1, 1), (1, 1), (0, 1)]), 85).basis == :fitted
 
 test "a fall from 100% isn't hidden by small early tests" {
   expect project(counted([(25, 25), (25, 25), (197, 200)]), 85).basis == :fitted
@@ -85,6 +86,32 @@ test "a fall from 100% isn't hidden by small early tests" {
   // It lost 6 points in a decade, and has 9 left.
   projection = project(counted([(10, 10), (10, 10), (376, 400)]), 85)
   expect 0.0 < years_after("2020-01-01", projection) < 15.0
+}
+
+// Full germination is the commonest result, and the one that needs care on the probit scale.
+type Result = all_germinate | all_dead | share(Percent)
+type Percent = Int where 0 <= it <= 100
+type TestSize = Int where 1 <= it <= 1000
+type Results = List<(Result, TestSize)> where 3 <= it.size <= 12
+
+fn Result.of_seeds(self, sown: TestSize) -> (Germinated, Sown) {
+  match self {
+    :all_germinate => (sown, sown)
+    :all_dead => (0, sown)
+    :share(percent) => (sown * percent / 100, sown)
+  }
+}
+
+fn share_of(count: (Germinated, Sown)) -> F64 { F64(count.0) / F64(count.1) }
+
+test "a lot is fitted if its results only fall, and isn't if they never do, whatever was sown" (
+  drawn: Results,
+) {
+  rising = drawn.map(((result, sown)) => result.of_seeds(sown)).sorted_by(share_of)
+  expect project(counted(rising), 85).basis == :no_decline
+
+  is_level = share_of(rising[0]) == share_of(rising[rising.size - 1])
+  expect (project(counted(rising.reversed()), 85).basis == :fitted) == not is_level
 }
 
 test "the smallest default slope doesn't round to nothing" {
