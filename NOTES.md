@@ -31,8 +31,9 @@
 - Tests on the same date are pooled for the fit, and the harshest of their conditions counts. If any
   one of them on the latest date is below the threshold, the lot is flagged, and the worst is shown.
 - A test exactly at the threshold isn't below it.
-- Where 0% or 100% results leave no best line, as in 100%, 100%, 90%, or start a default slope, each
-  counts as half a seed nearer the middle.
+- Where 0% or 100% results leave no best line, as in 100%, 100%, 90%, they all move toward the middle
+  by the same share: half a seed of the most that were sown on one date, or of two if that's more.
+  One that starts a default slope moves by half a seed of its own.
 - Storage colder than -20 °C or drier than 3% counts as just that, since the equation isn't known to
   hold beyond them.
 - A line that's already below the threshold at the first test is followed backward, so a date can be

@@ -39,15 +39,26 @@ pub fn of_share(share: F64) -> F64 {
   }
 }
 
-// 0% and 100% are infinitely far out on the probit scale, so this moves them in by half a seed.
-fn Sample.off_the_ends(self) -> Sample {
-  shift = if @dead == 0.0 { -0.5 } else if @germinated == 0.0 { 0.5 } else { 0.0 }
+fn Sample.sown(self) -> F64 { @germinated + @dead }
+
+// 0% and 100% are infinitely far out on the probit scale, so this moves them in by the share that
+// half a seed is of `seeds`.
+fn Sample.off_the_ends(self, seeds: F64) -> Sample {
+  inward = if @dead == 0.0 { -0.5 } else if @germinated == 0.0 { 0.5 } else { 0.0 }
+  shift = inward * (@sown() / seeds)
   Sample { age: @age, germinated: @germinated + shift, dead: @dead - shift }
 }
 
+// Moves every 0% and 100% in by the same share, so that equal results stay equal whatever was sown.
+// It's too small for one to reach any other result, as half of a single seed would.
+fn all_off_the_ends(samples: [Sample]) -> List<Sample> {
+  largest = samples.map(sample => sample.sown()).max() else panic("a fit has samples")
+  samples.map(sample => sample.off_the_ends(max(largest, 2.0)))
+}
+
 pub fn Sample.level(self) -> F64 {
-  counts = @off_the_ends()
-  of_share(counts.germinated / (counts.germinated + counts.dead))
+  counts = @off_the_ends(@sown())
+  of_share(counts.germinated / counts.sown())
 }
 
 fn Sample.log_likelihood<T: Elementary>(self, level: T) -> T {
@@ -125,7 +136,7 @@ fn starts_before_end(ages: [F64], others: [F64]) -> Bool {
 pub fn fit(samples: [Sample]) -> Line {
   require samples.size >= 2, samples[0].age < samples[samples.size - 1].age
 
-  counts = if has_best_line(samples) { copy samples } else { samples.map(s => s.off_the_ends()) }
+  counts = if has_best_line(samples) { copy samples } else { all_off_the_ends(samples) }
   line = climb(counts, Line { age: 0.0, level: 0.0, slope: 0.0 })
 
   // A 0% or 100% that the line already accounts for can stall the search, if it's so far off in age

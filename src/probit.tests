@@ -50,7 +50,7 @@ test "no nearby line is likelier than the fit" (first: Draw, second: Draw, rest:
   }
 
   line = fit(drawn)
-  counts = if has_best_line(drawn) { drawn } else { drawn.map(s => s.off_the_ends()) }
+  counts = if has_best_line(drawn) { drawn } else { all_off_the_ends(drawn) }
   best = log_likelihood(counts, line)
   for (up, tilt) in [(1e-3, 0.0), (-1e-3, 0.0), (0.0, 1e-3), (0.0, -1e-3)] {
     nearby = Line { ..line, level: line.level + up, slope: line.slope + tilt / age }

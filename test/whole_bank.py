@@ -87,10 +87,14 @@ def project(species, tests):
         (age(day), sum(test.sown for test in group), sum(test.germinated for test in group))
         for day, group in zip(days, groups)
     ]
-    moved_in = [(x, n, max(0.5, min(k, n - 0.5))) for x, n, k in points]
-    level, slope = normal.inv_cdf(moved_in[-1][2] / moved_in[-1][1]), -species.default_slope
+    _, sown, germinated = points[-1]
+    level = normal.inv_cdf(max(0.5, min(germinated, sown - 0.5)) / sown)
+    slope = -species.default_slope
     mark = "default slope (too few tests)"
     if len(dates) >= 3:
+        edge = 0.5 / max(n for _, n, _ in points)
+        moved_in = [(x, n, n * max(edge, min(k / n, 1 - edge))) for x, n, k in points]
+
         # No lot here dies outright, so there's a best line unless only one end has dead seeds.
         with_dead = [at for at, (_, n, k) in enumerate(points) if k < n]
         fit = regress(moved_in if with_dead in ([], [0], [len(dates) - 1]) else points)
