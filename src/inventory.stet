@@ -57,7 +57,9 @@ fn add_row<Row: csv.Csv + Owned>(reader: csv.Reader, add: fn(Row) fails BadRow) 
   add(reader.decode<Row>(csv.RecordOptions { allow_missing: optional_columns, trim_cells: true }))
 }
 
-spec fn no_row_failed() -> Bool { csv.Reader.next never failed and add_row never failed }
+spec fn no_row_failed() -> Bool {
+  csv.Reader.next never failed and csv.Reader.decode never failed and add_row never failed
+}
 
 // Passes each row to `add`, carries on past bad ones, and then fails if there were any.
 fn each_row<Row: csv.Csv + Owned>(text: Str, add: fn(Row) fails BadRow) {
@@ -99,6 +101,7 @@ pub fn Inventory.all_lots(self) -> List<Lot> {
 
 pub fn Inventory.read_species(edit self, text: Str) {
   claim if succeeds { each_row returned _ }
+  claim if succeeds { Inventory.add_species never failed }
 
   each_row<SpeciesRow>(text, row => @add_species(row))
 }
@@ -106,6 +109,7 @@ pub fn Inventory.read_species(edit self, text: Str) {
 // Call this after `read_species`.
 pub fn Inventory.read_lots(edit self, text: Str) {
   claim if succeeds { each_row returned _ }
+  claim if succeeds { Inventory.add_lot never failed }
 
   each_row<LotRow>(text, row => @add_lot(row))
 
@@ -116,6 +120,8 @@ pub fn Inventory.read_lots(edit self, text: Str) {
 // Call this after `read_lots`, once for each file of tests.
 pub fn Inventory.read_tests(edit self, text: Str, today: Date) {
   claim if succeeds { each_row returned _ }
+  claim if succeeds { Inventory.add_test never failed }
+  claim @lots.size == old @lots.size
 
   each_row<TestRow>(text, row => @add_test(row, today))
 }

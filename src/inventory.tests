@@ -93,6 +93,20 @@ test "a file with no lots is refused" {
   expect problems(lots: "").starts_with("there's no column named lot\n")
 }
 
+test "every row of lots becomes a lot, in order, even with no seeds left" (
+  first: Size,
+  rest: List<Size>,
+) {
+  seeds = [first, 0] + rest
+  var lots = copy lots_header, expected = List<Lot>()
+  for at, seeds_remaining in seeds {
+    lots.add("L{at},A1,Hordeum vulgare,c{at % 3}@bank.test,{seeds_remaining}\n")
+    expected.push(Lot { ..barley([], "L{at}", "c{at % 3}@bank.test"), seeds_remaining })
+  }
+
+  expect read(lots: lots) == expected
+}
+
 table Line   | is_bad: Bool {
   first_lot  | false
   second_lot | false

@@ -211,7 +211,7 @@ fn run(options: Options) -> u8 {
 }
 
 fn main() -> u8 {
-  claim run.calls.size <= 1
+  claim cli.read<Options> called and run.calls.size <= 1
   claim after cli.read<Options> returned options { run(options) called }
   claim every run returned code { result == code }
   claim if run failed _ { result == 2 }
