@@ -5,14 +5,25 @@
   conditions, so a lot that seems to have survived harsh storage is projected to last far longer. At
   -20 °C and 5%, tests of 98%, 94% and 86% in 2005, 2015 and 2025 are due in November 2025. If the
   second row says 15% by mistake, they're due in 2788, and the lot isn't flagged until a test fails.
-  The spec gives no limit, so none is applied. A cap on that credit, or a mark, would be safer.
+  It needs no mistake: a true 7% there gives 2036, and 20 °C gives 2083. The spec gives no limit, so
+  none is applied. Taking the earlier of this date and a fit that ignores storage would flag them,
+  but would also bring forward lots that really were moved to better storage.
+- **Should a fit that barely falls be trusted?** At a default slope of 0.05, tests of 176/200 in
+  2005, 2015 and 2025 show no decline, and are due in 2027. With 177/200 in 2005 they're fitted, and
+  due in 2131. The spec asks for the fit, so it's used. The default slope could stand in for any
+  decline that's within sampling error.
+- **Should a moisture under 1% be refused?** Ultra-dry seed can have one, so it's accepted, and
+  counts as 3%. But a spreadsheet may export 5% as 0.05. If the species' row says 5, the default
+  slope is then 13 times too slow, and a lot that's due in 2027 gets 2049.
 - **What if a lot's tests show no decline?** A level or rising line never crosses the threshold, so
   the lot would never be flagged. It uses its species' default slope, and is marked "no decline".
 - **What if a lot has no tests at all?** There's nothing to start a default slope from. It's due in
   the current month, and is marked "never tested".
 - **Is "no lot falls below threshold unflagged" meant to cover sampling error?** It's read as a rule
   about rounding. The date comes from the best-fitting line, and not from a confidence bound, so a
-  lot that declines faster than its tests suggest can still cross before its date.
+  lot that declines faster than its tests suggest can still cross before its date. In a simulated
+  bank with a test of 100 seeds each decade, 8% of the lots that were truly below 85% weren't
+  flagged.
 - **How many tests are too few?** Tests on fewer than three different dates.
 - **What are temperature and moisture for?** They scale the speed of decline, by the Ellis-Roberts
   viability equation. A test's row gives the conditions since the test before it.
@@ -30,10 +41,11 @@
 ## Other rules
 - Tests on the same date are pooled for the fit, and the harshest of their conditions counts. If any
   one of them on the latest date is below the threshold, the lot is flagged, and the worst is shown.
+  A row that's given twice, as in overlapping exports, counts as two tests.
 - A test exactly at the threshold isn't below it.
-- Where 0% or 100% results leave no best line, as in 100%, 100%, 90%, they all move toward the middle
-  by the same share: half a seed of the most that were sown on one date, or of two if that's more.
-  One that starts a default slope moves by half a seed of its own.
+- Where 0% or 100% results leave no best line, as in 100%, 100%, 90%, they all move toward the
+  middle by the same share: half a seed of the most that were sown on one date, or of two if that's
+  more. One that starts a default slope moves by half a seed of its own.
 - Storage colder than -20 °C or drier than 3% counts as just that, since the equation isn't known to
   hold beyond them.
 - A line that's already below the threshold at the first test is followed backward, so a date can be
@@ -43,8 +55,10 @@
 - Lots with the same date are in the order of the lots file. A curator with nothing due gets no mail.
 - Curators' addresses are compared and used in lower case. Species names ignore case. Lot ids don't.
 - These are refused: a lot or species that's listed twice, one that's named but not listed, a lots
-  file with no lots, a test dated after today, and a test of more than a million seeds. The run stops
-  at the first file that has a bad row.
+  file with no lots, two columns with the same name, a test dated after today, and a test of more
+  than a million seeds.
+- The run stops at the first file that has a bad row. A row with the wrong number of cells or a
+  stray quote ends the reading of that file, so bad rows after it are only named once it's mended.
 - A message is tried once. If the relay takes it and never confirms, it's reported as "may not have
   sent", and counts as a failure.
 - A run goes on mailing if its output can't be written, as after `| head`. The lines that it

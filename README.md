@@ -80,18 +80,23 @@ These hold of any run that doesn't crash or hang.
 **A run**
 - A row that can't be parsed or is refused fails its file, and then nothing is sent. Adding a lot or
   a test loses no other, and a test goes to the lot that it names.
-- All the lots that were read are planned, or with `--only`, all of that curator's.
+- All the lots that are held once the files are read are planned, or with `--only`, all of that
+  curator's.
 - Unless it's refused, a real run tries each planned message once, addressed to its curator alone,
   and sends nothing else. It exits with 0 only if the relay accepted every one. A dry run sends
   nothing.
+- A real run only prints in a way that a closed pipe can't end.
 
 ## What's only tested
 - That the fit is the likeliest line, the conversion of a percentage to probits, and the equation
   for storage. The proofs take their answers as given. They're compared with a published regression
-  and tables, and the mail for 10,000 lots in changing storage with a separate model's.
+  and tables, and the mail for 10,000 lots in changing storage with a separate model's. With storage
+  as absurd as 100 °C at 100% moisture, the search can stop short, and be a month out.
+- That in steady storage, results that only fall are fitted, and those that never fall aren't,
+  however many seeds were sown.
 - That ordinary lots are within the limits of the crossing's proof.
-- Parsing the files: that no row is skipped, which rows are refused, that each bad one is named, and
-  that a species gets its own row's values.
+- Parsing the files: that no row is skipped or dropped after it's added, which rows are refused,
+  that they're named, and that a species gets its own row's values.
 - The wording and layout of a message, what a dry run prints, and naming a curator who was missed.
 - That valid files and options are accepted, and that the mail library delivers what it's given. TLS
   and the login are only tested against a simulated relay.
