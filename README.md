@@ -91,7 +91,7 @@ These hold of any run that doesn't crash or hang.
 - That the fit is the likeliest line, the conversion of a percentage to probits, and the equation
   for storage. The proofs take their answers as given. They're compared with a published regression
   and tables, and the mail for 10,000 lots in changing storage with a separate model's. With storage
-  as absurd as 100 °C at 100% moisture, the search can stop short, and be a month out.
+  as absurd as 100 °C at 100% moisture, the fit can be inexact, and its date wrong.
 - That in steady storage, results that only fall are fitted, and those that never fall aren't,
   however many seeds were sown.
 - That ordinary lots are within the limits of the crossing's proof.
