@@ -200,3 +200,80 @@ test "whatever fails, a curator gets one message or is named in an error" with s
     }
   })
 }
+
+// Replaces the bank by one species, stored at -20 °C, and these lots of Ann's. The accession of
+// the lot B-101 is GB 101.
+fn write_bank(species: Str, default_slope: F64, ids: [Str], tests: Str, moisture: Str = "5") {
+  species_row = "{species},{default_slope},-20,{moisture},\n"
+  lot_rows = ids.map(id => "{id},GB {id[2..]},{species},ann@bank.example,1200\n").join("")
+  write_file("species", "species,default_slope,temperature,moisture,cw\n" + species_row)
+  write_file("lots", "lot,accession,species,curator,seeds_remaining\n" + lot_rows)
+  write_file("tests", "{tests_header}{tests}\n")
+}
+
+// What a dry run prints for Ann, given the text from her table on.
+fn told_to_ann(count: Str, text: Str) -> CommandResult {
+  stdout = """
+    To: ann@bank.example
+    Subject: Seed regeneration: {count} due by 2029-01-07
+
+    As of 2027-01-07, these lots of yours are due for regrowing by 2029-01-07.
+
+    {text}
+    """
+  CommandResult { stdout: stdout + "\n\n" }
+}
+
+test "harsh storage in the past doesn't hide a lot" with scenarios {
+  with_bank(() => {
+    tests = """
+      B-101,2005-03-10,100,98,-20,5
+      B-101,2015-03-10,100,94,-20,5
+      B-101,2025-03-10,100,86,-20,5
+      B-102,2005-03-10,100,98,-20,5
+      B-102,2015-03-10,100,94,-20,15
+      B-102,2025-03-10,100,86,-20,5
+      B-103,2005-03-10,100,98,-20,5
+      B-103,2015-03-10,100,94,20,5
+      B-103,2025-03-10,100,86,-20,5
+      """
+    text = """
+      Due         Lot    Accession  Species          Seeds left  Latest test        Notes
+      2026-01-01  B-101  GB 101     Hordeum vulgare       1,200  2025-03-10 86/100
+      2027-05-01  B-102  GB 102     Hordeum vulgare       1,200  2025-03-10 86/100  default slope (slow fit)
+      2027-05-01  B-103  GB 103     Hordeum vulgare       1,200  2025-03-10 86/100  default slope (slow fit)
+
+      A lot is due from the month in which its germination is projected below 85%.
+      * default slope (slow fit): its own tests would give it longer.
+      """
+    write_bank("Hordeum vulgare", 0.02, ["B-101", "B-102", "B-103"], tests)
+    expect preview() == told_to_ann("3 lots", text)
+  })
+}
+
+test "a fit that barely falls doesn't hide a lot" with scenarios {
+  with_bank(() => {
+    tests = """
+      L-201,2005-03-10,200,177,-20,5
+      L-201,2015-03-10,200,176,-20,5
+      L-201,2025-03-10,200,176,-20,5
+      L-202,2005-03-10,200,176,-20,5
+      L-202,2015-03-10,200,176,-20,5
+      L-202,2025-03-10,200,176,-20,5
+      L-203,2025-03-10,200,176,-20,5
+      """
+    text = """
+      Due         Lot    Accession  Species         Seeds left  Latest test         Notes
+      2027-12-01  L-201  GB 201     Lactuca sativa       1,200  2025-03-10 176/200  default slope (slow fit)
+      2027-12-01  L-202  GB 202     Lactuca sativa       1,200  2025-03-10 176/200  default slope (no decline)
+      2027-12-01  L-203  GB 203     Lactuca sativa       1,200  2025-03-10 176/200  default slope (too few tests)
+
+      A lot is due from the month in which its germination is projected below 85%.
+      * default slope (too few tests): projected at the species' usual decline.
+      * default slope (no decline): its tests are level or rising.
+      * default slope (slow fit): its own tests would give it longer.
+      """
+    write_bank("Lactuca sativa", 0.05, ["L-201", "L-202", "L-203"], tests)
+    expect preview() == told_to_ann("3 lots", text)
+  })
+}
