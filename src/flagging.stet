@@ -189,3 +189,14 @@ pub fn flag(lot: Lot, policy: Policy) -> Reminder? {
   if due > policy.horizon_end { return none }
   Reminder { lot, due, evidence }
 }
+
+// Whatever a lot's earlier rows say, they can't put off its reminder or hide it. `alone` is the
+// same lot with only the tests of its latest date.
+pub proof fn earlier_tests_never_delay(lot: Lot, alone: Lot, policy: Policy) {
+  require not has_failed_latest_test(lot, policy.threshold)
+  require identical(alone, Lot { ..lot, tests: lot.tests.filter(test => is_latest(test, lot)) })
+
+  claim if flag(alone, policy) is some(limit) {
+    flag(lot, policy) is some(reminder) and reminder.due <= limit.due
+  }
+}

@@ -1,4 +1,6 @@
-import ./samples { barley, date, tested }
+import ./lots { Species }
+import ./samples { barley, cold, date, tested }
+import ./storage { Conditions }
 
 fn day(text: Str) -> F64 { F64(date(text).day_number()) }
 fn rounded(crossing: F64) -> Date { month_of(day_of(crossing)) }
@@ -51,3 +53,34 @@ test "a crossing before the failed test is the date" {
 }
 
 test "a lot that was never tested is due now" { expect due([]) == date("2027-01-01") }
+
+// 3/3 passes, but counts as 2.5/3, which is 1.380 years of the default slope below 85%.
+test "harsh storage in the past doesn't delay a default slope that's followed backward" {
+  latest = Test { date: date("2025-03-10"), sown: 3, germinated: 3, conditions: cold }
+  damp = tested("2025-01-10", 90, Conditions { ..cold, moisture: 10.0 })
+  expect due([latest]) == date("2023-10-01")
+  expect due([damp, latest]) == date("2023-10-01")
+  expect due([tested("2024-01-10", 80), damp, latest]) == date("2023-10-01")
+}
+
+test "no history makes a lot that passes due later than its latest tests alone would" (
+  first: Test,
+  rest: List<Test>,
+  species: Species,
+  threshold: Threshold,
+) {
+  var tests = [first] + rest
+  last = tests.map(test => test.date).max() else panic("there's a test")
+  for edit test in tests {
+    passing = max(test.germinated, (threshold * test.sown).ceil_div(100))
+    if test.date == last { test = Test { ..test, germinated: passing } }
+  }
+
+  // This horizon takes in every lot.
+  policy = Policy { today: last, horizon_end: date("9999-12-31"), threshold }
+  lot = Lot { ..barley(tests), species }
+  alone = Lot { ..lot, tests: tests.filter(test => test.date == last) }
+  reminder = flag(lot, policy) else panic("it's flagged")
+  limit = flag(alone, policy) else panic("it's flagged")
+  expect reminder.due <= limit.due
+}
