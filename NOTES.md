@@ -1,17 +1,6 @@
 # Notes
 
 ## Open questions about the spec
-- **Should a lot be credited for storage that its tests don't bear out?** The fit trusts each row's
-  conditions, so a lot that seems to have survived harsh storage is projected to last far longer. At
-  -20 °C and 5%, tests of 98%, 94% and 86% in 2005, 2015 and 2025 are due in November 2025. If the
-  second row says 15% by mistake, they're due in 2788, and the lot isn't flagged until a test fails.
-  It needs no mistake: a true 7% there gives 2036, and 20 °C gives 2083. The spec gives no limit, so
-  none is applied. Taking the earlier of this date and a fit that ignores storage would flag them,
-  but would also bring forward lots that really were moved to better storage.
-- **Should a fit that barely falls be trusted?** At a default slope of 0.05, tests of 176/200 in
-  2005, 2015 and 2025 show no decline, and are due in 2027. With 177/200 in 2005 they're fitted, and
-  due in 2131. The spec asks for the fit, so it's used. The default slope could stand in for any
-  decline that's within sampling error.
 - **Should a moisture under 1% be refused?** Ultra-dry seed can have one, so it's accepted, and
   counts as 3%. But a spreadsheet may export 5% as 0.05. If the species' row says 5, the default
   slope is then 13 times too slow, and a lot that's due in 2027 gets 2049.
@@ -37,11 +26,20 @@
 6. No lot or message is lost silently: a bad row, or a mail that isn't accepted, is named and fails
    the run.
 7. A dry run sends nothing, and no run sends a curator two messages.
+8. A lot whose latest tests pass is never due later than it would be if those were its only tests.
+9. A lot whose date comes from the default slope is marked so.
 
 ## Other rules
 - Tests on the same date are pooled for the fit, and the harshest of their conditions counts. If any
   one of them on the latest date is below the threshold, the lot is flagged, and the worst is shown.
   A row that's given twice, as in overlapping exports, counts as two tests.
+- Rule 8 also limits a lot with too few tests or no decline, which keeps its own mark. That only
+  matters where a small test passes but counts as below the threshold, as 3/3 does at 85%, so that
+  the default slope is followed back into harsher storage.
+- The fit's crossing and the default slope's are compared before they're rounded, so a lot can be
+  marked "slow fit" though its month is the same. Two on the same day and within three minutes are a
+  tie, since the fit is no more exact than that.
+- A message explains "slow fit" after all its other marks.
 - A test exactly at the threshold isn't below it.
 - Where 0% or 100% results leave no best line, as in 100%, 100%, 90%, they all move toward the
   middle by the same share: half a seed of the most that were sown on one date, or of two if that's

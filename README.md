@@ -48,9 +48,17 @@ made up. A test's temperature and moisture are those of the lot's storage since 
   conditions are taken to go on.
 - A lot with fewer, or whose tests show no decline, falls from its latest result at its species'
   default slope, scaled in the same way. It's marked "default slope".
-- The date is the first of the month in which that line crosses the threshold. It may be in the past.
+- A fitted lot also gets the crossing of its latest result alone, pooled over that date, at its
+  species' default slope in that date's storage. The earlier crossing counts. If that's the default
+  slope's, the lot is marked "default slope (slow fit)", and on a tie the fit counts. This brings
+  forward some lots that really do decline slowly. It doesn't apply to a lot with a test below the
+  threshold on its latest date.
+- The date is the first of the month of the crossing. It may be in the past.
 - A lot whose latest test is below the threshold is always flagged, and is due no later than that
   test's month. A lot with no tests is due now.
+
+A wrong row of storage can still delay a date as far as the default slope allows, and the latest row
+is taken on trust.
 
 ## What's proved
 These hold of any run that doesn't crash or hang.
@@ -64,6 +72,8 @@ These hold of any run that doesn't crash or hang.
   within a tenth of a second and a billionth of a probit. This leaves out a line that falls by under
   1e-20 probits a year, and numbers far beyond a real lot's, such as a fall of 10,000 probits.
   `is_in_range`, in src/projection.stet, has the limits.
+- If the tests of a lot's latest date all pass, and by themselves would cross earlier, that crossing
+  counts instead. Otherwise the lot's own does.
 
 **Flags and dates**
 - A lot is flagged exactly when it has no tests, or a test on its latest date is below the threshold,
@@ -71,11 +81,14 @@ These hold of any run that doesn't crash or hang.
 - Its date is the first of the month of its crossing, or of its failed latest test if that's earlier.
   With no tests, it's the first of this month. A crossing outside the years 0 to 9999 counts as the
   nearer end of them.
+- A lot whose latest tests pass is never left unflagged, or due later, where it would be due if those
+  were its only tests. No lot is due later than its own line's crossing.
 
 **Messages**
 - Each flagged lot is listed exactly once, in its own curator's message, which is sorted by date.
 - The message's table is made from one row for each of its lots, in that order. A row has the lot's
-  date, id and remaining seeds, and each mark that applies, such as "default slope (too few tests)".
+  date, id and remaining seeds, and each mark that applies, such as "default slope (slow fit)". A
+  date with no mark is that of the lot's own fit.
 
 **A run**
 - A row that can't be parsed or is refused fails its file, and then nothing is sent. Adding a lot or
@@ -94,6 +107,7 @@ These hold of any run that doesn't crash or hang.
   as absurd as 100 °C at 100% moisture, the fit can be inexact, and its date wrong.
 - That in steady storage, results that only fall are fitted, and those that never fall aren't,
   however many seeds were sown.
+- That a tie between the two crossings goes to the fit, and what counts as a tie.
 - That ordinary lots are within the limits of the crossing's proof.
 - Parsing the files: that no row is skipped or dropped after it's added, which rows are refused,
   that they're named, and that a species gets its own row's values.

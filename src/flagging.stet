@@ -1,7 +1,9 @@
 // Decides whether a lot is due for regrowing, and by which month.
+part proofs/flagging
+
 import time { Date, DayNumber }
 import ./lots { Lot, Test, Threshold }
-import ./projection { Basis, project }
+import ./projection { Basis, Projection, project }
 
 // `horizon_end` is the last day of the planning horizon.
 pub data Policy { today: Date, horizon_end: Date, threshold: Threshold }
@@ -85,6 +87,62 @@ pub spec fn has_failed_latest_test(lot: Lot, threshold: Threshold) -> Bool {
   }
 }
 
+// Returns the lot as it would be if the tests of its latest date were its only ones.
+fn without_history(lot: Lot) -> Lot {
+  claim identical(result, Lot { ..lot, tests: lot.tests.filter(test => is_latest(test, lot)) })
+
+  last = lot.tests.map(test => test.date).max()
+  Lot { ..lot, tests: lot.tests.filter(test => test.date == last) }
+}
+
+// A fit is found by a search, which can miss an exact tie by a minute or so.
+const tie_days = 0.002
+
+// Whether `crossing` is before `other`, and not tied with it. A tie is always within one day, so it
+// can't change a date.
+fn is_earlier(crossing: F64, other: F64) -> Bool {
+  claim if crossing.floor() < other.floor() { result }
+
+  crossing < other and (crossing.floor() < other.floor() or other - crossing > tie_days)
+}
+
+// Whether the lot's latest tests pass, and by themselves would cross before its own line does.
+pub spec fn is_cut_short(lot: Lot, threshold: Threshold) -> Bool {
+  not has_failed_latest_test(lot, threshold)
+    and is_earlier(
+      project(without_history(lot), threshold).crossing,
+      project(lot, threshold).crossing,
+    )
+}
+
+// Returns the crossing that counts. A fit that barely falls, or harsh storage in the past, can put
+// a lot's own crossing off by centuries, so it gets no longer than its latest tests alone would.
+fn forecast(lot: Lot, threshold: Threshold) -> Projection {
+  require not lot.tests.is_empty()
+
+  claim {
+    own = project(lot, threshold)
+    if is_cut_short(lot, threshold) {
+      identical(result.crossing, project(without_history(lot), threshold).crossing)
+        and result.basis == if own.basis == :fitted { :slow_fit } else { own.basis }
+    } else {
+      identical(result, own)
+    }
+  }
+
+  own = project(lot, threshold)
+  alone = without_history(lot)
+  proof latest_tests_stand_alone(lot, alone, threshold)
+  if alone.tests.any(test => is_below(test, threshold)) { return own }
+
+  limit = project(alone, threshold).crossing
+  if is_earlier(limit, own.crossing) {
+    Projection { crossing: limit, basis: if own.basis == :fitted { :slow_fit } else { own.basis } }
+  } else {
+    own
+  }
+}
+
 // Whether, for all that's known, the lot is below the threshold by the end of the horizon.
 pub spec fn needs_regrowing(lot: Lot, policy: Policy) -> Bool {
   lot.tests.is_empty()
@@ -99,7 +157,7 @@ spec fn day_after_month(date: Date) -> Int {
 
 // Whether `crossing` is in the month of `date` or before it. The calendar's last month stands for
 // all later time too.
-spec fn is_by_month_of(crossing: F64, date: Date) -> Bool {
+pub spec fn is_by_month_of(crossing: F64, date: Date) -> Bool {
   day_after_month(date) > last_day or crossing.floor() < F64(day_after_month(date))
 }
 
@@ -108,7 +166,7 @@ spec fn is_by_month_of(crossing: F64, date: Date) -> Bool {
 pub spec fn is_due(lot: Lot, policy: Policy) -> Bool {
   lot.tests.is_empty()
     or has_failed_latest_test(lot, policy.threshold)
-    or is_by_month_of(project(lot, policy.threshold).crossing, policy.horizon_end)
+    or is_by_month_of(forecast(lot, policy.threshold).crossing, policy.horizon_end)
 }
 
 // Returns the lot's reminder, or none if it isn't due within the horizon.
@@ -120,21 +178,37 @@ pub fn flag(lot: Lot, policy: Policy) -> Reminder? {
   // No lot falls below the threshold unflagged.
   claim if needs_regrowing(lot, policy) { result is not none }
 
-  // Nobody is told that a lot will last longer than its fit says, and the fit's basis is passed on.
+  // Nobody is told that a lot will last longer than its fit says.
   claim if result is some(reminder) and not lot.tests.is_empty() {
-    projection = project(lot, policy.threshold)
+    crossing = project(lot, policy.threshold).crossing
+    crossing < F64(first_day) or F64(reminder.due.day_number()) <= crossing
+  }
+
+  // Nor longer than the crossing that counts, whose basis is passed on.
+  claim if result is some(reminder) and not lot.tests.is_empty() {
+    projection = forecast(lot, policy.threshold)
     (projection.crossing < F64(first_day) or F64(reminder.due.day_number()) <= projection.crossing)
       and reminder.evidence is :tested(_, basis)
       and basis == projection.basis
   }
 
-  claim if not lot.tests.is_empty() and project(lot, policy.threshold).crossing < F64(first_day) {
+  claim if not lot.tests.is_empty() and forecast(lot, policy.threshold).crossing < F64(first_day) {
     result is some(reminder) and reminder.due.day_number() == first_day
+  }
+
+  // A lot that passes is due by the month in which its latest tests alone would cross.
+  claim if not lot.tests.is_empty() and not has_failed_latest_test(lot, policy.threshold) {
+    limit = project(without_history(lot), policy.threshold).crossing
+    if result is some(reminder) {
+      reminder.due.day_number() == first_day or not limit.floor() < F64(reminder.due.day_number())
+    } else {
+      not is_by_month_of(limit, policy.horizon_end)
+    }
   }
 
   // Only a failed test can bring the date forward from the month of the crossing.
   claim if result is some(reminder) and not lot.tests.is_empty() {
-    is_by_month_of(project(lot, policy.threshold).crossing, reminder.due)
+    is_by_month_of(forecast(lot, policy.threshold).crossing, reminder.due)
       or has_failed_latest_test(lot, policy.threshold) and any test in lot.tests {
         reminder.due == test.date.with_day(1) and is_latest(test, lot)
       }
@@ -169,7 +243,7 @@ pub fn flag(lot: Lot, policy: Policy) -> Reminder? {
 
   latest = latest_test(lot.tests)
     else return Reminder { lot, due: policy.today.with_day(1), evidence: :never_tested }
-  projection = project(lot, policy.threshold)
+  projection = forecast(lot, policy.threshold)
   day = day_of(projection.crossing)
   due = month_of(day)
   evidence = Evidence.tested(latest, projection.basis)
@@ -190,13 +264,22 @@ pub fn flag(lot: Lot, policy: Policy) -> Reminder? {
   Reminder { lot, due, evidence }
 }
 
-// Whatever a lot's earlier rows say, they can't put off its reminder or hide it. `alone` is the
-// same lot with only the tests of its latest date.
-pub proof fn earlier_tests_never_delay(lot: Lot, alone: Lot, policy: Policy) {
+// Whatever a lot's earlier rows say, they can't put off its reminder or hide it.
+pub proof fn earlier_tests_never_delay(lot: Lot, policy: Policy) {
   require not has_failed_latest_test(lot, policy.threshold)
-  require identical(alone, Lot { ..lot, tests: lot.tests.filter(test => is_latest(test, lot)) })
 
-  claim if flag(alone, policy) is some(limit) {
-    flag(lot, policy) is some(reminder) and reminder.due <= limit.due
+  claim if flag(lot, policy) returns found and flag(without_history(lot), policy) is some(limit) {
+    found is some(reminder) and reminder.due <= limit.due
+  }
+
+  alone = without_history(lot)
+  latest_tests_stand_alone(lot, alone, policy.threshold)
+  if flag(alone, policy) is some(limit) and not lot.tests.is_empty() {
+    prove identical(without_history(alone), alone)
+    prove not alone.tests.is_empty()
+    prove not is_cut_short(alone, policy.threshold)
+    crossing = project(alone, policy.threshold).crossing
+    prove is_by_month_of(crossing, limit.due) and is_by_month_of(crossing, policy.horizon_end)
+    if flag(lot, policy) is some(reminder) { months_keep_their_order(reminder.due, limit.due) }
   }
 }

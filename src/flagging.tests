@@ -54,6 +54,31 @@ test "a crossing before the failed test is the date" {
 
 test "a lot that was never tested is due now" { expect due([]) == date("2027-01-01") }
 
+// These results are on a straight line that meets the threshold at the latest of them, which is
+// also where the default slope starts.
+test "on an exact tie the fit counts" {
+  threshold = each(1..50)
+  gap = each(4, 40)
+  lot = barley([
+    tested("{2025 - 2 * gap}-03-10", 100 - threshold),
+    tested("{2025 - gap}-03-10", 50),
+    tested("2025-03-10", threshold),
+  ])
+  expect forecast(lot, threshold).basis == :fitted
+}
+
+// 86% is 0.0438859513 probits above 85%, so this slope crosses `shift` days after the fit does.
+test "the crossings are compared before they're rounded" {
+  var lot = barley([tested("2005-03-10", 98), tested("2015-03-10", 94), tested("2025-03-10", 86)])
+  fitted = project(lot, 85).crossing
+  (shift, basis) = each((-0.01, Basis.slow_fit), (0.01, Basis.fitted))
+  lot.species.default_slope = 0.0438859513 * 365.25 / (fitted + shift - day("2025-03-10"))
+  expect forecast(lot, 85).basis == basis
+  expect forecast(lot, 85).crossing.is_near(min(fitted, fitted + shift), 0.001)
+}
+
+expect is_earlier(day("2030-03-01") - 1e-9, day("2030-03-01"))
+
 // 3/3 passes, but counts as 2.5/3, which is 1.380 years of the default slope below 85%.
 test "harsh storage in the past doesn't delay a default slope that's followed backward" {
   latest = Test { date: date("2025-03-10"), sown: 3, germinated: 3, conditions: cold }

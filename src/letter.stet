@@ -2,7 +2,9 @@
 part proofs/letter
 
 import unicode
-import ./flagging { Policy, Reminder, flag, has_failed_latest_test, is_below }
+import ./flagging {
+  Policy, Reminder, flag, has_failed_latest_test, is_below, is_by_month_of, is_cut_short,
+}
 import ./lots { Lot }
 import ./messages { Message }
 import ./projection { has_three_dates, project }
@@ -13,6 +15,7 @@ table Note        | label: Str                      | meaning: Str {
   never_tested    | "never tested"                  | "there's nothing to project from."
   too_few_tests   | "default slope (too few tests)" | "projected at the species' usual decline."
   no_decline      | "default slope (no decline)"    | "its tests are level or rising."
+  slow_fit        | "default slope (slow fit)"      | "its own tests would give it longer."
 }
 
 fn notes(reminder: Reminder, policy: Policy) -> List<Note> {
@@ -22,6 +25,7 @@ fn notes(reminder: Reminder, policy: Policy) -> List<Note> {
     :fitted => {}
     :too_few_tests => found.push(:too_few_tests)
     :no_decline => found.push(:no_decline)
+    :slow_fit => found.push(:slow_fit)
   }
 
   found
@@ -37,6 +41,16 @@ pub proof fn marks_follow_the_rules(lot: Lot, policy: Policy) {
       and marks.has(:too_few_tests) == (is_tested and not has_three_dates(lot.tests))
       and marks.has(:no_decline)
         == (is_tested and project(lot, policy.threshold).basis == :no_decline)
+      and marks.has(:slow_fit)
+        == (is_tested
+          and project(lot, policy.threshold).basis == :fitted
+          and is_cut_short(lot, policy.threshold))
+  }
+
+  // A curator can take a date with no mark to come from the lot's own fit.
+  claim if flag(lot, policy) is some(reminder) and notes(reminder, policy).is_empty() {
+    own = project(lot, policy.threshold)
+    own.basis == :fitted and is_by_month_of(own.crossing, reminder.due)
   }
 }
 

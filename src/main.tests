@@ -277,3 +277,69 @@ test "a fit that barely falls doesn't hide a lot" with scenarios {
     expect preview() == told_to_ann("3 lots", text)
   })
 }
+
+test "the default slope only limits a lot whose latest tests all pass, and pools them"
+    with scenarios {
+  with_bank(() => {
+    tests = """
+      B-111,2005-03-10,100,98,-20,5
+      B-111,2015-03-10,100,94,-20,15
+      B-111,2025-03-10,100,80,-20,5
+      B-112,2005-03-10,100,89,-20,5
+      B-112,2015-03-10,100,88,-20,5
+      B-112,2025-03-10,50,42,-20,5
+      B-112,2025-03-10,50,44,-20,5
+      B-113,2005-03-10,100,89,-20,5
+      B-113,2015-03-10,100,88,-20,5
+      B-113,2025-03-10,50,43,-20,5
+      B-113,2025-03-10,100,87,-20,5
+      """
+    text = """
+      Due         Lot    Accession  Species          Seeds left  Latest test        Notes
+      2025-03-01  B-111  GB 111     Hordeum vulgare       1,200  2025-03-10 80/100  below threshold
+      2025-03-01  B-112  GB 112     Hordeum vulgare       1,200  2025-03-10 42/50   below threshold
+      2028-11-01  B-113  GB 113     Hordeum vulgare       1,200  2025-03-10 43/50   default slope (slow fit)
+
+      A lot is due from the month in which its germination is projected below 85%.
+      * below threshold: the latest test fell short.
+      * default slope (slow fit): its own tests would give it longer.
+      """
+    write_bank("Hordeum vulgare", 0.02, ["B-111", "B-112", "B-113"], tests)
+    expect preview() == told_to_ann("3 lots", text)
+  })
+}
+
+test "a slow fit's limit follows the latest storage and the threshold" with scenarios {
+  with_bank(() => {
+    tests = """
+      L-211,2005-03-10,100,91,4,5
+      L-211,2015-03-10,100,90,4,5
+      L-211,2025-03-10,100,90,4,5
+      L-212,2005-03-10,100,91,-20,5
+      L-212,2015-03-10,100,90,-20,5
+      L-212,2025-03-10,100,90,-20,5
+      """
+    text = """
+      Due         Lot    Accession  Species         Seeds left  Latest test        Notes
+      2028-03-01  L-211  GB 211     Lactuca sativa       1,200  2025-03-10 90/100  default slope (slow fit)
+
+      A lot is due from the month in which its germination is projected below 75%.
+      * default slope (slow fit): its own tests would give it longer.
+      """
+    write_bank("Lactuca sativa", 0.05, ["L-211", "L-212"], tests)
+    expect preview("--threshold 75") == told_to_ann("1 lot", text)
+  })
+}
+
+test "a slow fit isn't flagged until the horizon reaches its limit" with scenarios {
+  with_bank(() => {
+    tests = """
+      L-221,2005-03-10,100,91,-20,5
+      L-221,2015-03-10,100,90,-20,5
+      L-221,2025-03-10,100,90,-20,5
+      """
+    write_bank("Lactuca sativa", 0.05, ["L-221"], tests)
+    expect preview("--horizon 36") == CommandResult { stdout: "No lots are due by 2030-01-07.\n" }
+    expect preview("--horizon 37").stdout.contains("2030-02-01  L-221")
+  })
+}

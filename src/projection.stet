@@ -16,8 +16,8 @@ const days_per_year = 365.25
 // A line that falls by fewer probits than this over all of its tests is level but for rounding.
 const min_decline = 1e-6
 
-// Where the slope came from. Both `too_few_tests` and `no_decline` mean the species' default.
-pub type Basis = fitted | too_few_tests | no_decline
+// Where the slope came from. All but `fitted` mean the species' default.
+pub type Basis = fitted | too_few_tests | no_decline | slow_fit
 
 // `crossing` is in days since 1970, and may lie outside the calendar.
 pub data Projection { crossing: F64, basis: Basis }
@@ -288,9 +288,11 @@ fn decline(pooled: [Observation], species: Species) -> Decline {
   default_decline(pooled, species, :no_decline)
 }
 
+// Follows the lot's own line, however slowly it falls. `flagging.forecast` puts a limit on that.
 pub fn project(lot: Lot, threshold: Threshold) -> Projection {
   require not lot.tests.is_empty()
 
+  claim result.basis != :slow_fit
   claim (result.basis == :too_few_tests) == not has_three_dates(lot.tests)
 
   // The crossing is where the lot's line meets the threshold. `decline` says which line that is.

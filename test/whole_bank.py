@@ -102,10 +102,10 @@ def project(species, tests):
         if fit[1] * points[0][0] >= 1e-6:
             (level, slope), mark = fit, ""
 
-    # Search for the last day that starts at or above the threshold, where the program solves for it.
+    # Search for the crossing, to within a second, where the program solves for it.
     above, below = -(2**22), 2**22
-    while below - above > 1:
-        day = (above + below) // 2
+    while below - above > 2**-17:
+        day = (above + below) / 2
         if level + slope * age(day) >= normal.inv_cdf(THRESHOLD):
             above = day
         else:
@@ -119,9 +119,12 @@ def reminder(species, tests):
         return TODAY.replace(day=1).isoformat(), "never tested"
     latest = tests[-1].on
     days, mark = project(species, tests)
-    if any(test.on == latest and test.germinated / test.sown < THRESHOLD for test in tests):
+    latest_tests = [test for test in tests if test.on == latest]
+    if any(test.germinated / test.sown < THRESHOLD for test in latest_tests):
         days, mark = min(days, 0), ", ".join(filter(None, ["below threshold", mark]))
-    day = latest.toordinal() + days
+    elif (default_days := project(species, latest_tests)[0]) < days:
+        days, mark = default_days, mark or "default slope (slow fit)"
+    day = latest.toordinal() + math.floor(days)
     if day > date.max.toordinal():
         return None
 

@@ -1,0 +1,26 @@
+// Lemmas for the claims that a lot's latest tests limit its date.
+part of flagging
+
+proof fn latest_tests_stand_alone(lot: Lot, alone: Lot, threshold: Threshold) {
+  require identical(alone, Lot { ..lot, tests: lot.tests.filter(test => is_latest(test, lot)) })
+
+  claim identical(alone.tests.filter(test => is_latest(test, alone)), alone.tests)
+  claim has_failed_latest_test(lot, threshold)
+    == any test in alone.tests { is_below(test, threshold) }
+  claim has_failed_latest_test(alone, threshold) == has_failed_latest_test(lot, threshold)
+
+  prove every test in alone.tests { is_latest(test, alone) }
+
+  filter_all(alone.tests, test => is_latest(test, alone))
+}
+
+proof fn months_keep_their_order(a: Date, b: Date) {
+  require a.day == 1, b.day == 1
+
+  claim if a.day_number() < day_after_month(b) { a <= b }
+  claim if day_after_month(b) > last_day { a <= b }
+  claim b.day_number() >= first_day
+
+  time.epoch_day_is_monotonic(a, b)
+  time.epoch_day_is_monotonic(b, a)
+}
