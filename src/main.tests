@@ -343,3 +343,34 @@ test "a slow fit isn't flagged until the horizon reaches its limit" with scenari
     expect preview("--horizon 37").stdout.contains("2030-02-01  L-221")
   })
 }
+
+test "a moisture that was exported as a fraction is refused, and nothing is sent" with scenarios {
+  with_bank(() => {
+    since = checkpoint()
+    problem = "line 2: moisture must be 1.0 to 100.0 (write 5 for 5%)\n"
+    write_bank("Lactuca sativa", 0.05, ["L-231"], "L-231,2025-03-10,200,176,-20,0.05")
+    expect preview() == refused("regrow: tests: {problem}")
+    expect send() == refused("regrow: tests: {problem}")
+
+    write_bank("Lactuca sativa", 0.05, ["L-241"], "L-241,2025-03-10,200,176,-20,5", "0.99")
+    expect preview() == refused("regrow: species: {problem}")
+    expect send() == refused("regrow: species: {problem}")
+    expect since.outgoing_calls("MAIL").is_empty()
+  })
+}
+
+test "a moisture of exactly 1 is accepted, and counts as 3" with scenarios {
+  with_bank(() => {
+    tests = "L-251,2025-03-10,200,176,-20,1\nL-252,2025-03-10,200,176,-20,3"
+    text = """
+      Due         Lot    Accession  Species         Seeds left  Latest test         Notes
+      2027-12-01  L-251  GB 251     Lactuca sativa       1,200  2025-03-10 176/200  default slope (too few tests)
+      2027-12-01  L-252  GB 252     Lactuca sativa       1,200  2025-03-10 176/200  default slope (too few tests)
+
+      A lot is due from the month in which its germination is projected below 85%.
+      * default slope (too few tests): projected at the species' usual decline.
+      """
+    write_bank("Lactuca sativa", 0.05, ["L-251", "L-252"], tests, "1")
+    expect preview() == told_to_ann("2 lots", text)
+  })
+}
