@@ -83,6 +83,26 @@ test "every bad test is named" {
     """
 }
 
+type Hundredths = Int where -100 <= it <= 10_000
+
+test "in either file, a moisture is read as written from 1 up, and is named below that" (
+  drawn: Hundredths,
+) {
+  hundredths = each(drawn, drawn % 100, 0, 99, 100)
+  moisture = F64(hundredths) / 100.0
+  species = "species,default_slope,temperature,moisture\nHordeum vulgare,0.05,-20,{moisture}\n"
+  tests = "L1,2020-01-01,100,90,-20,{moisture}\n"
+  if hundredths >= 100 {
+    lot = read(species: species, tests: tests)[0]
+    expect lot.species.reference.moisture == moisture
+    expect lot.tests[0].conditions.moisture == moisture
+  } else {
+    problem = "line 2: moisture must be 1.0 to 100.0 (write 5 for 5%)"
+    expect problems(species: species) == problem
+    expect problems(tests: tests) == problem
+  }
+}
+
 test "a missing column is named once" {
   lots = "lot,accession,species,curator\nL1,A,Zea mays,a@b.test\nL2,A,Zea mays,a@b.test\n"
   expect problems(lots: lots) == "there's no column named seeds_remaining"
