@@ -1,9 +1,6 @@
 # Notes
 
 ## Open questions about the spec
-- **Should a moisture under 1% be refused?** Ultra-dry seed can have one, so it's accepted, and
-  counts as 3%. But a spreadsheet may export 5% as 0.05. If the species' row says 5, the default
-  slope is then 13 times too slow, and a lot that's due in 2027 gets 2049.
 - **What if a lot's tests show no decline?** A level or rising line never crosses the threshold, so
   the lot would never be flagged. It uses its species' default slope, and is marked "no decline".
 - **What if a lot has no tests at all?** There's nothing to start a default slope from. It's due in
@@ -28,6 +25,7 @@
 7. A dry run sends nothing, and no run sends a curator two messages.
 8. A lot whose latest tests pass is never due later than it would be if those were its only tests.
 9. A lot whose date comes from the default slope is marked so.
+10. A moisture under 1% never reaches a projection.
 
 ## Other rules
 - Tests on the same date are pooled for the fit, and the harshest of their conditions counts. If any
@@ -45,7 +43,7 @@
   middle by the same share: half a seed of the most that were sown on one date, or of two if that's
   more. One that starts a default slope moves by half a seed of its own.
 - Storage colder than -20 °C or drier than 3% counts as just that, since the equation isn't known to
-  hold beyond them.
+  hold beyond them. So a moisture of exactly 1 is accepted, and counts as 3%.
 - A line that's already below the threshold at the first test is followed backward, so a date can be
   older than the lot. One before the year 0 is shown as 0000-01-01, and one after 9999 counts as
   9999-12-01.

@@ -30,7 +30,8 @@ rows and sends nothing. It keeps no state, so every run reminds curators of all 
 
 ## The files
 They're UTF-8 CSV with a header row. Columns may be in any order, and others are ignored. Dates are
-YYYY-MM-DD, temperatures are in °C, and moisture is the seeds' moisture content in percent.
+YYYY-MM-DD, temperatures are in °C, and moisture is the seeds' moisture content in percent, from
+1 to 100. Write 5 for 5%: a row with a moisture under 1, such as 0.05, is refused.
 
 | File | Columns |
 |-|-|
@@ -115,4 +116,5 @@ These hold of any run that doesn't crash or hang.
 - That valid files and options are accepted, and that the mail library delivers what it's given. TLS
   and the login are only tested against a simulated relay.
 
-Each value's range is checked as it's read. NOTES.md has the open questions and the finer rules.
+Each value's range is checked as it's read, and is part of its type, so no projection can be given a
+moisture under 1%. NOTES.md has the open questions and the finer rules.

@@ -78,7 +78,7 @@ test "every bad test is named" {
     line 5: date must be a date, such as 2026-01-02
     line 6: sown must be 1 to 1000000
     line 7: temperature must be -273.15 to 100.0
-    line 8: moisture must be 0.0 to 100.0
+    line 8: moisture must be 1.0 to 100.0 (write 5 for 5%)
     line 9: a row has a different number of cells than the header
     """
 }

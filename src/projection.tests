@@ -212,7 +212,7 @@ test "extreme storage before or after a decline doesn't move its fitted crossing
 
 test "storage that was briefly far damper leaves the default slope's crossing exact" {
   (dry, wet) = (
-    Conditions { temperature: 0.0, moisture: 0.0 },
+    Conditions { temperature: 0.0, moisture: 1.0 },
     Conditions { temperature: 0.0, moisture: 79.0 },
   )
   species = Species { name: "", default_slope: 480.0, reference: dry, cw: 8.0 }

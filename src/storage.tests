@@ -6,7 +6,7 @@ expect speed(-20.0, 5.0) == 1.0
 expect speed(-20.0, 10.0).is_near(32.0, 1e-9)
 expect speed(20.0, 5.0).is_near(20.70, 0.01)
 expect speed(-196.0, 5.0) == 1.0
-expect speed(-20.0, 0.0) == speed(-20.0, 3.0)
+expect speed(-20.0, 1.0) == speed(-20.0, 3.0)
 
 test "warmer or damper storage never slows ageing" (a: Conditions, b: Conditions) {
   harsher = speed(max(a.temperature, b.temperature), max(a.moisture, b.moisture))
