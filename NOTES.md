@@ -1,18 +1,7 @@
 # Notes
 
 ## Open questions about the spec
-- **What if a lot's tests show no decline?** A level or rising line never crosses the threshold, so
-  the lot would never be flagged. It uses its species' default slope, and is marked "no decline".
-- **What if a lot has no tests at all?** There's nothing to start a default slope from. It's due in
-  the current month, and is marked "never tested".
-- **Is "no lot falls below threshold unflagged" meant to cover sampling error?** It's read as a rule
-  about rounding. The date comes from the best-fitting line, and not from a confidence bound, so a
-  lot that declines faster than its tests suggest can still cross before its date. In a simulated
-  bank with a test of 100 seeds each decade, 8% of the lots that were truly below 85% weren't
-  flagged.
-- **How many tests are too few?** Tests on fewer than three different dates.
-- **What are temperature and moisture for?** They scale the speed of decline, by the Ellis-Roberts
-  viability equation. A test's row gives the conditions since the test before it.
+None.
 
 ## Rules that must always hold
 1. A lot's date is the first of a month, and is never later than its fitted crossing.
@@ -28,6 +17,13 @@
 10. A moisture under 1% never reaches a projection.
 
 ## Other rules
+- Tests that show no decline use the species' default slope, and the lot is marked "no decline".
+- A lot with no tests is due in the current month, and is marked "never tested".
+- Too few tests means tests on fewer than three different dates.
+- Temperature and moisture scale the decline by the Ellis-Roberts viability equation. A test's row
+  gives the conditions since the test before it.
+- A date makes no allowance for sampling error, so a lot that declines faster than its tests suggest
+  can still cross before its date.
 - Tests on the same date are pooled for the fit, and the harshest of their conditions counts. If any
   one of them on the latest date is below the threshold, the lot is flagged, and the worst is shown.
   A row that's given twice, as in overlapping exports, counts as two tests.

@@ -117,4 +117,4 @@ These hold of any run that doesn't crash or hang.
   and the login are only tested against a simulated relay.
 
 Each value's range is checked as it's read, and is part of its type, so no projection can be given a
-moisture under 1%. NOTES.md has the open questions and the finer rules.
+moisture under 1%. NOTES.md has the finer rules.
