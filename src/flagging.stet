@@ -275,9 +275,6 @@ pub proof fn earlier_tests_never_delay(lot: Lot, policy: Policy) {
   alone = without_history(lot)
   latest_tests_stand_alone(lot, alone, policy.threshold)
   if flag(alone, policy) is some(limit) and not lot.tests.is_empty() {
-    prove identical(without_history(alone), alone)
-    prove not alone.tests.is_empty()
-    prove not is_cut_short(alone, policy.threshold)
     crossing = project(alone, policy.threshold).crossing
     prove is_by_month_of(crossing, limit.due) and is_by_month_of(crossing, policy.horizon_end)
     if flag(lot, policy) is some(reminder) { months_keep_their_order(reminder.due, limit.due) }

@@ -10,8 +10,6 @@ proof fn latest_tests_stand_alone(lot: Lot, alone: Lot, threshold: Threshold) {
   claim has_failed_latest_test(alone, threshold) == has_failed_latest_test(lot, threshold)
 
   prove every test in alone.tests { is_latest(test, alone) }
-
-  filter_all(alone.tests, test => is_latest(test, alone))
 }
 
 proof fn months_keep_their_order(a: Date, b: Date) {
@@ -20,7 +18,4 @@ proof fn months_keep_their_order(a: Date, b: Date) {
   claim if a.day_number() < day_after_month(b) { a <= b }
   claim if day_after_month(b) > last_day { a <= b }
   claim b.day_number() >= first_day
-
-  time.epoch_day_is_monotonic(a, b)
-  time.epoch_day_is_monotonic(b, a)
 }
