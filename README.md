@@ -74,7 +74,7 @@ These hold of any run that doesn't crash or hang.
   1e-20 probits a year, and numbers far beyond a real lot's, such as a fall of 10,000 probits.
   `is_in_range`, in src/projection.stet, has the limits.
 - If the tests of a lot's latest date all pass, and by themselves would cross earlier, that crossing
-  counts instead. Otherwise the lot's own does.
+  counts instead, unless the two are tied on one day. Otherwise the lot's own does.
 
 **Flags and dates**
 - A lot is flagged exactly when it has no tests, or a test on its latest date is below the threshold,
@@ -82,8 +82,8 @@ These hold of any run that doesn't crash or hang.
 - Its date is the first of the month of its crossing, or of its failed latest test if that's earlier.
   With no tests, it's the first of this month. A crossing outside the years 0 to 9999 counts as the
   nearer end of them.
-- A lot whose latest tests pass is never left unflagged, or due later, where it would be due if those
-  were its only tests. No lot is due later than its own line's crossing.
+- If a lot's latest tests pass, and it would be flagged with those alone, it's flagged, and is due
+  no later than it would be then. No lot is due later than its own line's crossing.
 
 **Messages**
 - Each flagged lot is listed exactly once, in its own curator's message, which is sorted by date.
