@@ -1,7 +1,14 @@
 # Notes
 
 ## Open questions about the spec
-None.
+1. Should rule 8 cover the date of a lot with too few seeds to test? Take a barley lot of 150 seeds
+   with `--retest 10`. On its latest test alone, 183/200 in 2018, it's due for regrowing in 2023-10,
+   when its test would have been. With its two earlier tests it's already due, in 2027-12, and the
+   ticket says that it keeps that row. Its earlier tests would then delay it by four years, so for
+   now rule 8 wins, and it's due in 2023-10.
+2. Should a lot with too few seeds to test keep its early date once the horizon reaches its regrow
+   date? For now it doesn't, as the ticket says. So with its latest test alone, that lot is due in
+   2023-10 in every run until 2033, and from then on in 2035-01.
 
 ## Rules that must always hold
 1. A lot's date is the first of a month, and is never later than its fitted crossing.
@@ -15,10 +22,16 @@ None.
 8. A lot whose latest tests pass is never due later than it would be if those were its only tests.
 9. A lot whose date comes from the default slope is marked so.
 10. A moisture under 1% never reaches a projection.
+11. With `--retest`, a lot whose longest gap runs out within the horizon is always listed, to test or
+    to regrow.
+12. `--retest` never drops a lot from a curator's message or makes its date later, and no lot is in
+    both tables.
+13. No test that's asked for takes more than a tenth of a lot's seeds.
 
 ## Other rules
 - Tests that show no decline use the species' default slope, and the lot is marked "no decline".
-- A lot with no tests is due in the current month, and is marked "never tested".
+- A lot with no tests is due in the current month, and is marked "never tested". With `--retest`
+  it's due for a test, if it can spare one, and otherwise for regrowing.
 - Too few tests means tests on fewer than three different dates.
 - Temperature and moisture scale the decline by the Ellis-Roberts viability equation. A test's row
   gives the conditions since the test before it.
@@ -30,10 +43,18 @@ None.
 - Rule 8 also limits a lot with too few tests or no decline, which keeps its own mark. That only
   matters where a small test passes but counts as below the threshold, as 3/3 does at 85%, so that
   the default slope is followed back into harsher storage.
+- Rule 8 compares a date for regrowing with another, and a test's date with another. A lot that's
+  already due for regrowing and can spare a test keeps its row, however early its latest tests alone
+  would have called it in for one. One that can't spare a test gets that date if it's earlier, with
+  the marks "too few seeds to test" and "default slope (slow fit)".
 - The fit's crossing and the default slope's are compared before they're rounded, so a lot can be
   marked "slow fit" though its month is the same. Two on the same day and within three minutes are a
   tie, since the fit is no more exact than that.
-- A message explains "slow fit" after all its other marks.
+- A row and a message's explanations give marks in the same order: "below threshold", "never
+  tested", "too few seeds to test", and then the default slope's, with "slow fit" last.
+- A message with nothing to retest has no line on when a test is due, even if one of its lots has
+  too few seeds to test.
+- The lines that report a message as sent or missed count the lots of both tables.
 - A test exactly at the threshold isn't below it.
 - Where 0% or 100% results leave no best line, as in 100%, 100%, 90%, they all move toward the
   middle by the same share: half a seed of the most that were sown on one date, or of two if that's
@@ -42,7 +63,7 @@ None.
   hold beyond them. So a moisture of exactly 1 is accepted, and counts as 3%.
 - A line that's already below the threshold at the first test is followed backward, so a date can be
   older than the lot. One before the year 0 is shown as 0000-01-01, and one after 9999 counts as
-  9999-12-01.
+  9999-12-01, also as a regrow date.
 - A lot is within the horizon if its rounded date is on or before the horizon's last day.
 - Lots with the same date are in the order of the lots file. A curator with nothing due gets no mail.
 - Curators' addresses are compared and used in lower case. Species names ignore case. Lot ids don't.
