@@ -5,13 +5,19 @@ import time { Date, DayNumber }
 import ./lots { Lot, Test, Threshold }
 import ./projection { Basis, Projection, project }
 
-// `horizon_end` is the last day of the planning horizon.
-pub data Policy { today: Date, horizon_end: Date, threshold: Threshold }
+pub type GapYears = Int where 1 <= it <= 40
+
+// `horizon_end` is the last day of the planning horizon. `retest` is the longest gap between tests,
+// or none if no tests are asked for.
+pub data Policy { today: Date, horizon_end: Date, threshold: Threshold, retest: GapYears? = none }
 
 pub type Evidence = never_tested | tested(latest: Test, basis: Basis)
 
+// What a curator is asked to do. A lot with no tests has no `regrow_date`.
+pub type Task = regrow | regrow_instead_of_test | retest(sow: Size, regrow_date: Date?)
+
 // A flagged lot.
-pub data Reminder { lot: Lot, due: Date, evidence: Evidence }
+pub data Reminder { lot: Lot, due: Date, evidence: Evidence, task: Task = :regrow }
 
 // The days of 0000-01-01 and 9999-12-31, between which a Date lies.
 const first_day = -719_528

@@ -1,0 +1,64 @@
+import ./lots { Test }
+import ./samples { barley, date, tested }
+
+fn next_after(latest: Str, regrow_date: Str, longest_gap: GapYears = 10) -> Date? {
+  next_test_date(date(latest), date(regrow_date), longest_gap)
+}
+
+// Only the months count: these are 59 and 60 apart.
+expect next_after("2020-01-01", "2024-12-01") == date("2021-08-01")
+expect next_after("2020-01-31", "2025-01-01") == date("2021-09-01")
+
+expect next_after("2020-01-31", "2020-02-01") == date("2021-01-01")
+expect next_after("2020-01-31", "2023-04-01") == date("2021-02-01")
+expect next_after("2020-01-31", "2049-12-01") == date("2029-12-01")
+expect next_after("2020-01-31", "2050-04-01") == date("2030-01-01")
+expect next_after("2020-01-31", "9999-12-01", 40) == date("2060-01-01")
+expect next_after("9999-01-01", "9999-12-01") is none
+
+fn reminded(take tests: List<Test>, seeds: Size, horizon_end: Str = "2029-01-07") -> (Date, Task)? {
+  policy = Policy {
+    today: date("2027-01-07"),
+    horizon_end: date(horizon_end),
+    threshold: 85,
+    retest: 10,
+  }
+
+  reminder = try remind(Lot { ..barley(tests), seeds_remaining: seeds }, policy)
+  (reminder.due, reminder.task)
+}
+
+test "a test sows a tenth of the seeds, and from 20 to 100" {
+  (seeds, sow) = each((200, 20), (209, 20), (999, 99), (1000, 100), (1010, 100))
+  expect reminded([], seeds) == (date("2027-01-01"), Task.retest(sow, none))
+  expect reminded([], each(0, 199)) == (date("2027-01-01"), Task.regrow_instead_of_test)
+}
+
+// The crossing is 146 months after this test's, so the next is 48 months after it.
+test "a lot is listed once the horizon reaches its test's month" {
+  tests = [tested("2025-01-15", 95)]
+  expect reminded(tests, each(199, 1200), "2028-12-31") is none
+  expect reminded(tests, 1200, "2029-01-01")
+    == (date("2029-01-01"), Task.retest(100, date("2037-03-01")))
+  expect reminded(tests, 199, "2029-01-01") == (date("2029-01-01"), Task.regrow_instead_of_test)
+}
+
+test "a lot that's due for regrowing isn't retested" {
+  seeds = each(199, 1200)
+  expect reminded([tested("2025-01-15", 95)], seeds, "2037-03-01")
+    == (date("2037-03-01"), Task.regrow)
+  expect reminded([tested("2026-06-15", 80)], seeds) == (date("2022-07-01"), Task.regrow)
+}
+
+test "a lot that outlasts the calendar is still tested" {
+  var lot = barley([tested("2017-01-15", 95)])
+  lot.species.default_slope = 1e-9
+  policy = Policy {
+    today: date("2027-01-07"),
+    horizon_end: date("2027-01-07"),
+    threshold: 85,
+    retest: 10,
+  }
+
+  expect remind(lot, policy)?.task == Task.retest(100, date("9999-12-01"))
+}
