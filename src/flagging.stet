@@ -19,6 +19,8 @@ pub type Task = regrow | regrow_instead_of_test | retest(sow: Size, regrow_date:
 // A flagged lot.
 pub data Reminder { lot: Lot, due: Date, evidence: Evidence, task: Task = :regrow }
 
+pub fn Reminder.is_for_test(self) -> Bool { @task is :retest(_, _) }
+
 // The days of 0000-01-01 and 9999-12-31, between which a Date lies.
 const first_day = -719_528
 const last_day = 2_932_896

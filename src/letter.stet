@@ -8,19 +8,26 @@ import ./flagging {
 import ./lots { Lot }
 import ./messages { Message }
 import ./projection { has_three_dates, project }
+import ./schedule { min_gap_months }
 
 // A mark beside a lot, which is explained below the table. They're in order of urgency.
 table Note        | label: Str                      | meaning: Str {
   below_threshold | "below threshold"               | "the latest test fell short."
   never_tested    | "never tested"                  | "there's nothing to project from."
+  too_few_seeds   | "too few seeds to test"         | "it's due when its test would have been."
   too_few_tests   | "default slope (too few tests)" | "projected at the species' usual decline."
   no_decline      | "default slope (no decline)"    | "its tests are level or rising."
   slow_fit        | "default slope (slow fit)"      | "its own tests would give it longer."
 }
 
 fn notes(reminder: Reminder, policy: Policy) -> List<Note> {
-  :tested(latest, basis) = reminder.evidence else return [:never_tested]
-  var found: List<Note> = if is_below(latest, policy.threshold) { [:below_threshold] } else { [] }
+  var found: List<Note> = match reminder.evidence {
+    :never_tested => [:never_tested]
+    :tested(latest, _) => if is_below(latest, policy.threshold) { [:below_threshold] } else { [] }
+  }
+
+  if reminder.task is :regrow_instead_of_test { found.push(:too_few_seeds) }
+  :tested(_, basis) = reminder.evidence else return found
   match basis {
     :fitted => {}
     :too_few_tests => found.push(:too_few_tests)
@@ -80,19 +87,39 @@ fn row(reminder: Reminder, policy: Policy) -> List<Text> {
   ]
 }
 
-fn lots_table(message: Message, policy: Policy) -> Text {
+// Returns the lot's row as it would be for regrowing, with the two columns that a test adds.
+fn retest_row(reminder: Reminder, policy: Policy) -> List<Text> {
+  :retest(sow, regrow_date) = reminder.task else panic("the reminder is for a test")
+  var cells = row(reminder, policy)
+  cells.insert(5, "{sow}")
+  cells.insert(7, if regrow_date is some(date) { "{date}" } else { "-" })
+  cells
+}
+
+fn regrow_table(reminders: [Reminder], policy: Policy) -> Text {
   // Below the header there's a row for every reminder, in order, and no other.
   claim any unicode.format_table(rows, _) returned text {
     result == text
-      and rows.size == 1 + message.reminders.size
-      and every at, reminder in message.reminders { rows[1 + at] == row(reminder, policy) }
+      and rows.size == 1 + reminders.size
+      and every at, reminder in reminders { rows[1 + at] == row(reminder, policy) }
   }
 
   var rows: List<List<Text>> = [
     ["Due", "Lot", "Accession", "Species", "Seeds left", "Latest test", "Notes"],
   ]
-  for reminder in message.reminders { rows.push(row(reminder, policy)) }
+  for reminder in reminders { rows.push(row(reminder, policy)) }
   unicode.format_table(rows, [:left, :left, :left, :left, :right])
+}
+
+fn retest_table(reminders: [Reminder], policy: Policy) -> Text {
+  var rows: List<List<Text>> = [
+    [
+      "Test due", "Lot", "Accession", "Species", "Seeds left", "Sow", "Latest test", "Regrow",
+      "Notes",
+    ],
+  ]
+  for reminder in reminders { rows.push(retest_row(reminder, policy)) }
+  unicode.format_table(rows, [:left, :left, :left, :left, :right, :right])
 }
 
 // Explains the notes that the message uses.
@@ -107,20 +134,50 @@ fn legend(message: Message, policy: Policy) -> Text {
   text
 }
 
-pub fn lot_count(message: Message) -> Text { message.reminders.size.with_noun("lot", "lots") }
+fn in_lots(count: Int) -> Text { count.with_noun("lot", "lots") }
+
+pub fn lot_count(message: Message) -> Text { in_lots(message.reminders.size) }
 
 pub fn subject(message: Message, policy: Policy) -> Text {
-  "Seed regeneration: {lot_count(message)} due by {policy.horizon_end}"
+  tests = message.reminders.count(each => each.is_for_test())
+  others = message.reminders.size - tests
+  var counts = List<Text>()
+  if others > 0 { counts.push("{in_lots(others)} due") }
+  if tests > 0 { counts.push("{in_lots(tests)} to retest") }
+  "Seed regeneration: {counts.join(" and ")} by {policy.horizon_end}"
+}
+
+fn section(due_for: Str, lots_table: Str, policy: Policy) -> Text {
+  """
+    As of {policy.today}, these lots of yours are due for {due_for} by {policy.horizon_end}.
+
+    {lots_table}
+
+    """
 }
 
 pub fn body(message: Message, policy: Policy) -> Text {
-  claim result.contains(lots_table(message, policy))
+  claim if not message.to_regrow().is_empty() {
+    result.contains(regrow_table(message.to_regrow(), policy))
+  }
 
-  """
-    As of {policy.today}, these lots of yours are due for regrowing by {policy.horizon_end}.
+  to_regrow = message.to_regrow()
+  to_retest = message.to_retest()
+  var text = ""
+  if not to_regrow.is_empty() {
+    text.add(section("regrowing", regrow_table(to_regrow, policy), policy))
+  }
 
-    {lots_table(message, policy)}
-    A lot is due from the month in which its germination is projected below {policy.threshold}%.
-    {legend(message, policy)}
-    """
+  if not to_retest.is_empty() {
+    text.add(section("a germination test", retest_table(to_retest, policy), policy))
+  }
+
+  text.add("A lot is due from the month in which its germination is projected below ")
+  text.add("{policy.threshold}%.\n")
+  if not to_retest.is_empty() and policy.retest is some(years) {
+    text.add("A test is due a third of the way to that month, ")
+    text.add("but {min_gap_months} to {12 * years} months after the latest.\n")
+  }
+
+  text + legend(message, policy)
 }

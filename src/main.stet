@@ -6,7 +6,7 @@ import time { Date }
 import zone
 import server/mail
 import ./delivery { Mailer, carries }
-import ./flagging { Policy }
+import ./flagging { GapYears, Policy }
 import ./inventory { BadFile, Inventory }
 import ./letter
 import ./lots { Lot, Threshold }
@@ -18,13 +18,14 @@ claim never uses mail.send except [run]
 type Months = Int where it >= 0
 type TestFiles = List<cli.File> where it.size > 0, "is required"
 
-// Emails each curator the seed lots that are due for regrowing.
+// Emails each curator the seed lots that are due for regrowing, or for a test.
 data Options {
   species: cli.File,  // CSV of each species' default slope
   lots: cli.File,  // CSV of the lots and their curators
   tests: TestFiles,  // CSV of germination tests
   threshold: Threshold = 85,  // the germination below which a lot is regrown
   horizon: Months = 24,  // how far ahead to plan
+  retest: GapYears?,  // also list the lots to test, with this as the longest gap between tests
   today: Date?,  // plan as of this date
   sender: Text?,  // who the mail is from. It goes through the relay at $SMTP, a HOST:PORT
   only: Text?,  // write to this curator alone, as after a failure
@@ -36,6 +37,7 @@ Options is cli.Cli {
   tests as "TESTS",
   threshold as "--threshold PERCENT",
   horizon as "--horizon MONTHS",
+  retest as "--retest YEARS",
   today as "--today DATE",
   sender as "--from ADDRESS",
   only as "--only CURATOR"
@@ -61,6 +63,7 @@ fn local_date() -> Date {
 fn read_policy(options: Options) -> Policy {
   claim if succeeds {
     result.threshold == options.threshold
+      and result.retest == options.retest
       and (options.today is none or options.today == result.today)
       and result.today.plus_months(options.horizon) == result.horizon_end
   }
@@ -68,7 +71,7 @@ fn read_policy(options: Options) -> Policy {
   today = options.today else local_date()
   horizon_end =
     today.plus_months(options.horizon) else fail refusal("--horizon goes past the year 9999")
-  Policy { today, horizon_end, threshold: options.threshold }
+  Policy { today, horizon_end, threshold: options.threshold, retest: options.retest }
 }
 
 fn read_csv(file: cli.File, read: fn(Str) fails BadFile) {

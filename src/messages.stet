@@ -1,8 +1,15 @@
 // Shares the flagged lots out among their curators.
-import ./flagging { Policy, Reminder, flag, is_due, needs_regrowing }
+import ./flagging { Policy, Reminder, is_due, needs_regrowing }
 import ./lots { Lot }
+import ./schedule { remind }
 
 pub data Message { curator: Text, reminders: List<Reminder> }
+
+pub fn Message.to_regrow(self) -> List<Reminder> {
+  @reminders.filter(each => not each.is_for_test())
+}
+
+pub fn Message.to_retest(self) -> List<Reminder> { @reminders.filter(each => each.is_for_test()) }
 
 spec fn Message.lists(self, lot: Lot) -> Bool {
   any reminder in @reminders { identical(reminder.lot, lot) }
@@ -98,9 +105,9 @@ pub fn plan(lots: [Lot], policy: Policy) -> List<Message> {
   // So what's proved of a lot's reminder also holds of what its curator is told.
   claim every message in result {
     every reminder in message.reminders {
-      any lot in lots { identical(flag(lot, policy), some(reminder)) }
+      any lot in lots { identical(remind(lot, policy), some(reminder)) }
     }
   }
 
-  share_out(lots.filter_map(lot => flag(lot, policy)))
+  share_out(lots.filter_map(lot => remind(lot, policy)))
 }
