@@ -96,7 +96,7 @@ pub spec fn has_failed_latest_test(lot: Lot, threshold: Threshold) -> Bool {
 }
 
 // Returns the lot as it would be if the tests of its latest date were its only ones.
-fn without_history(lot: Lot) -> Lot {
+pub fn without_history(lot: Lot) -> Lot {
   claim identical(result, Lot { ..lot, tests: lot.tests.filter(test => is_latest(test, lot)) })
 
   last = lot.tests.map(test => test.date).max()
@@ -123,6 +123,11 @@ pub spec fn is_cut_short(lot: Lot, threshold: Threshold) -> Bool {
     )
 }
 
+// Returns the basis of a lot whose date was brought forward to that of its latest tests alone.
+pub fn cut_short(basis: Basis) -> Basis {
+  if basis == :fitted { :slow_fit } else { basis }
+}
+
 // Returns the crossing that counts. A fit that barely falls, or harsh storage in the past, can put
 // a lot's own crossing off by centuries, so it gets no longer than its latest tests alone would.
 fn forecast(lot: Lot, threshold: Threshold) -> Projection {
@@ -145,7 +150,7 @@ fn forecast(lot: Lot, threshold: Threshold) -> Projection {
 
   limit = project(alone, threshold).crossing
   if is_earlier(limit, own.crossing) {
-    Projection { crossing: limit, basis: if own.basis == :fitted { :slow_fit } else { own.basis } }
+    Projection { crossing: limit, basis: cut_short(own.basis) }
   } else {
     own
   }

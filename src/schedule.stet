@@ -1,6 +1,6 @@
 // Decides whether a lot is due for a germination test, and by which month.
 import time { Date }
-import ./flagging { GapYears, Policy, Reminder, Task, flag }
+import ./flagging { GapYears, Policy, Reminder, Task, cut_short, flag, without_history }
 import ./lots { Lot }
 
 pub const min_gap_months = 12
@@ -37,10 +37,31 @@ fn next_test(lot: Lot, policy: Policy, longest_gap: GapYears) -> Reminder? {
   Reminder { ..regrowing, due, task: test_or_regrow(lot, regrowing.due) }
 }
 
+// A lot that can't spare a test is due for regrowing when its test would have been. Earlier tests
+// that make it due in its own right mustn't put that off, so it gets the earlier of the two dates.
+fn limit_by_latest_tests(
+  take flagged: Reminder,
+  policy: Policy,
+  longest_gap: GapYears,
+) -> Reminder {
+  if test_or_regrow(flagged.lot, none) is :retest(_, _) { return flagged }
+  :tested(latest, basis) = flagged.evidence else return flagged
+  alone = without_history(flagged.lot)
+  if flag(alone, policy) is none
+      and next_test(alone, policy, longest_gap) is some(limit)
+      and limit.due < flagged.due {
+    return Reminder { ..limit, lot: flagged.lot, evidence: :tested(latest, cut_short(basis)) }
+  }
+
+  flagged
+}
+
 // Returns the lot's reminder, to regrow or to test, or none if neither is due within the horizon.
 pub fn remind(lot: Lot, policy: Policy) -> Reminder? {
-  flagged = flag(lot, policy)
-  longest_gap = policy.retest else return flagged
-  if flagged is none or lot.tests.is_empty() { return next_test(lot, policy, longest_gap) }
-  flagged
+  longest_gap = policy.retest else return flag(lot, policy)
+  if not lot.tests.is_empty() and flag(lot, policy) is some(flagged) {
+    return limit_by_latest_tests(flagged, policy, longest_gap)
+  }
+
+  next_test(lot, policy, longest_gap)
 }

@@ -1,5 +1,6 @@
+import ./flagging { Evidence }
 import ./lots { Test }
-import ./samples { barley, date, tested }
+import ./samples { barley, cold, date, tested }
 
 fn next_after(latest: Str, regrow_date: Str, longest_gap: GapYears = 10) -> Date? {
   next_test_date(date(latest), date(regrow_date), longest_gap)
@@ -61,4 +62,36 @@ test "a lot that outlasts the calendar is still tested" {
   }
 
   expect remind(lot, policy)?.task == Task.retest(100, date("9999-12-01"))
+}
+
+// By its fit this lot is due in 2027-12. On its latest test alone it would last until 2035-01, and
+// be due for a test in 2023-10.
+fn declining_tests() -> List<Test> {
+  [("1998-03-10", 196), ("2008-04-02", 190), ("2018-03-21", 183)].map(((on, germinated)) => Test {
+    date: date(on),
+    sown: 200,
+    germinated,
+    conditions: cold,
+  })
+}
+
+test "earlier tests don't put off the regrowing of a lot that can't spare a test" {
+  policy = Policy {
+    today: date("2027-01-07"),
+    horizon_end: date("2029-01-07"),
+    threshold: 85,
+    retest: 10,
+  }
+
+  var lot = Lot { ..barley(declining_tests()), seeds_remaining: 199 }
+  lot.species.default_slope = 0.02
+  expect remind(Lot { ..lot, tests: [lot.tests[2]] }, policy)?.due == date("2023-10-01")
+  expect remind(lot, policy)?.due == date("2023-10-01")
+  expect remind(lot, policy)?.task == Task.regrow_instead_of_test
+  expect remind(lot, policy)?.evidence == Evidence.tested(lot.tests[2], :slow_fit)
+
+  // It keeps its row if it can spare a test, or if that test wouldn't have been due any earlier.
+  expect remind(Lot { ..lot, seeds_remaining: 200 }, policy)?.due == date("2027-12-01")
+  lot.species.default_slope = 0.001
+  expect remind(lot, policy) == flag(lot, policy)
 }
