@@ -1,6 +1,7 @@
 #!/usr/bin/env python3
 """Runs the built program on a large bank, through a real SMTP connection, and compares the mail
-that arrives with a plain model of SPEC.md. Pass a number of lots to try another size."""
+that arrives with a plain model of SPEC.md, with and without --retest. Pass a number of lots to try
+another size."""
 import email
 import email.policy
 import math
@@ -13,16 +14,19 @@ import sys
 import threading
 from collections import namedtuple
 from datetime import date, timedelta
+from functools import cache
 from statistics import NormalDist
 
 LOT_COUNT = int(sys.argv[1]) if len(sys.argv) > 1 else 10_000
 TODAY, HORIZON_END = date(2027, 1, 7), date(2029, 1, 7)
 THRESHOLD = 0.85
+RETEST_YEARS = 10
 normal = NormalDist()
 rng = random.Random(1)
 
 Species = namedtuple("Species", "name default_slope temperature moisture cw")
 Test = namedtuple("Test", "on sown germinated temperature moisture")
+Row = namedtuple("Row", "due notes sow regrow", defaults=[None, None])
 SPECIES = [Species("Zea mays", 0.04, -18, 5, 5.0), Species("Allium cepa", 0.25, 4, 6, 3.5)]
 STORES = [(-18, 5), (-18, 7.5), (-10, 5), (4, 6), (-80, 5), (-18, 2.5)]
 
@@ -50,7 +54,7 @@ def draw_tests(species):
             sown = rng.choice([25, 50, 100, 200])
             germinated = sum(rng.random() < normal.cdf(level) for _ in range(sown))
             tests.append(Test(TODAY - timedelta(14_000 - day), sown, germinated, *place))
-    return tests
+    return tuple(tests)
 
 
 def regress(points):
@@ -113,8 +117,9 @@ def project(species, tests):
     return above, mark
 
 
-def reminder(species, tests):
-    """Returns the lot's date and notes, or None if it isn't flagged."""
+@cache
+def regrowing(species, tests):
+    """Returns the lot's regrow date and notes, whatever the horizon."""
     if not tests:
         return TODAY.replace(day=1).isoformat(), "never tested"
     latest = tests[-1].on
@@ -126,13 +131,47 @@ def reminder(species, tests):
         days, mark = default_days, mark or "default slope (slow fit)"
     day = latest.toordinal() + math.floor(days)
     if day > date.max.toordinal():
-        return None
+        return "9999-12-01", mark
 
     # Python has no year 0, but the calendar repeats every 400 years.
     if day < 1:
         return f"0000-{date.fromordinal(max(day, -365) + 146_097).month:02}-01", mark
-    due = date.fromordinal(day).replace(day=1)
-    return (due.isoformat(), mark) if due <= HORIZON_END else None
+    return date.fromordinal(day).replace(day=1).isoformat(), mark
+
+
+def reminder(species, tests):
+    """Returns the lot's row without --retest, or None if it isn't listed."""
+    due, notes = regrowing(species, tests)
+    return Row(due, notes) if due <= HORIZON_END.isoformat() else None
+
+
+def reminder_with_retest(species, tests, seeds):
+    """Returns the lot's row with --retest, or None if it isn't listed."""
+    regrow, notes = regrowing(species, tests)
+    sow = min(seeds // 10, 100)
+    if not tests:
+        if sow < 20:
+            return Row(regrow, "never tested, too few seeds to test")
+        return Row(regrow, notes, str(sow), "-")
+
+    latest = tests[-1].on
+    if regrow <= HORIZON_END.isoformat():
+        # Rule 8 of NOTES.md: it's due for regrowing no later than on its latest tests alone.
+        latest_tests = tuple(test for test in tests if test.on == latest)
+        if latest_tests != tests and "below threshold" not in notes:
+            alone = reminder_with_retest(species, latest_tests, seeds)
+            if alone and not alone.sow and alone.due < regrow:
+                return Row(alone.due, "too few seeds to test, default slope (slow fit)")
+        return Row(regrow, notes)
+
+    months = 12 * (int(regrow[:4]) - latest.year) + int(regrow[5:7]) - latest.month
+    years, month = divmod(latest.month - 1 + min(max(months // 3, 12), RETEST_YEARS * 12), 12)
+    due = date(latest.year + years, month + 1, 1)
+    if due > HORIZON_END:
+        return None
+    if sow < 20:
+        return Row(due.isoformat(), ", ".join(filter(None, ["too few seeds to test", notes])))
+    return Row(due.isoformat(), notes, str(sow), regrow)
 
 
 class Relay(socketserver.StreamRequestHandler):
@@ -158,15 +197,39 @@ def write_csv(name, header, rows):
         file.write("\n".join([header, *rows]) + "\n")
 
 
-lot_rows, test_rows, expected = [], [], {}
+def read_rows(body):
+    """Yields the lot, the seeds left and the rest of each row of a message's tables."""
+    for line in body.splitlines():
+        cells = re.split("  +", line)
+        if "Accession" in cells:
+            header = cells
+        elif line[:4].isdigit():
+            named = dict(zip(header, cells))
+            row = Row(cells[0], named.get("Notes", ""), named.get("Sow"), named.get("Regrow"))
+            yield named["Lot"], named["Seeds left"], row
+
+
+def check_mail(expected):
+    """Compares the mail that has arrived since the last call with each curator's expected rows."""
+    assert sorted(curator for curator, _ in Relay.received) == sorted(expected)
+    for curator, body in Relay.received:
+        got = list(read_rows(body))
+        want = sorted(expected[curator], key=lambda each: (each[2].sow is not None, each[2].due))
+        assert got == want, (curator, set(got) ^ set(want))
+    Relay.received.clear()
+
+
+lot_rows, test_rows, expected, expected_with_retest = [], [], {}, {}
 for number in range(LOT_COUNT):
     lot, curator, seeds = f"L{number}", f"c{rng.randrange(20)}@bank.example", rng.randrange(9000)
     species = rng.choice(SPECIES)
     tests = draw_tests(species)
     lot_rows.append(f"{lot},A{number},{species.name},{curator},{seeds}")
     test_rows += [",".join(map(str, [lot, *test])) for test in tests]
-    if flagged := reminder(species, tests):
-        expected.setdefault(curator, []).append((flagged[0], lot, f"{seeds:,}", flagged[1]))
+    if row := reminder(species, tests):
+        expected.setdefault(curator, []).append((lot, f"{seeds:,}", row))
+    if row := reminder_with_retest(species, tests, seeds):
+        expected_with_retest.setdefault(curator, []).append((lot, f"{seeds:,}", row))
 
 rng.shuffle(test_rows)
 species_rows = [",".join(map(str, species)) for species in SPECIES]
@@ -184,10 +247,8 @@ with socketserver.TCPServer(("127.0.0.1", 0), Relay) as relay:
     run = subprocess.run(command, env=settings, timeout=300, capture_output=True)
     assert run.returncode == 1 and Relay.received == [], run
     subprocess.run([*command, "--no-tls"], env=settings, timeout=300, check=True)
+    check_mail(expected)
 
-assert sorted(curator for curator, _ in Relay.received) == sorted(expected)
-for curator, body in Relay.received:
-    rows = [re.split("  +", line) + [""] for line in body.splitlines() if line[:4].isdigit()]
-    got = [(row[0], row[1], row[4], row[6]) for row in rows]
-    want = sorted(expected[curator], key=lambda row: row[0])
-    assert got == want, (curator, sorted(set(got) ^ set(want)))
+    retest = ["--retest", str(RETEST_YEARS)]
+    subprocess.run([*command, "--no-tls", *retest], env=settings, timeout=300, check=True)
+    check_mail(expected_with_retest)
