@@ -96,9 +96,10 @@ fn retest_row(reminder: Reminder, policy: Policy) -> List<Text> {
   cells
 }
 
-fn regrow_table(reminders: [Reminder], policy: Policy) -> Text {
-  // Below the header there's a row for every reminder, in order, and no other.
+fn regrow_table(message: Message, policy: Policy) -> Text {
+  // Below the header there's a row for every lot to regrow, in order, and no other.
   claim any unicode.format_table(rows, _) returned text {
+    reminders = message.reminders.filter(each => not each.is_for_test())
     result == text
       and rows.size == 1 + reminders.size
       and every at, reminder in reminders { rows[1 + at] == row(reminder, policy) }
@@ -107,18 +108,24 @@ fn regrow_table(reminders: [Reminder], policy: Policy) -> Text {
   var rows: List<List<Text>> = [
     ["Due", "Lot", "Accession", "Species", "Seeds left", "Latest test", "Notes"],
   ]
-  for reminder in reminders { rows.push(row(reminder, policy)) }
+  for reminder in message.reminders {
+    if not reminder.is_for_test() { rows.push(row(reminder, policy)) }
+  }
+
   unicode.format_table(rows, [:left, :left, :left, :left, :right])
 }
 
-fn retest_table(reminders: [Reminder], policy: Policy) -> Text {
+fn retest_table(message: Message, policy: Policy) -> Text {
   var rows: List<List<Text>> = [
     [
       "Test due", "Lot", "Accession", "Species", "Seeds left", "Sow", "Latest test", "Regrow",
       "Notes",
     ],
   ]
-  for reminder in reminders { rows.push(retest_row(reminder, policy)) }
+  for reminder in message.reminders {
+    if reminder.is_for_test() { rows.push(retest_row(reminder, policy)) }
+  }
+
   unicode.format_table(rows, [:left, :left, :left, :left, :right, :right])
 }
 
@@ -139,11 +146,9 @@ fn in_lots(count: Int) -> Text { count.with_noun("lot", "lots") }
 pub fn lot_count(message: Message) -> Text { in_lots(message.reminders.size) }
 
 pub fn subject(message: Message, policy: Policy) -> Text {
-  tests = message.reminders.count(each => each.is_for_test())
-  others = message.reminders.size - tests
   var counts = List<Text>()
-  if others > 0 { counts.push("{in_lots(others)} due") }
-  if tests > 0 { counts.push("{in_lots(tests)} to retest") }
+  if message.regrow_count() > 0 { counts.push("{in_lots(message.regrow_count())} due") }
+  if message.test_count() > 0 { counts.push("{in_lots(message.test_count())} to retest") }
   "Seed regeneration: {counts.join(" and ")} by {policy.horizon_end}"
 }
 
@@ -157,24 +162,20 @@ fn section(due_for: Str, lots_table: Str, policy: Policy) -> Text {
 }
 
 pub fn body(message: Message, policy: Policy) -> Text {
-  claim if not message.to_regrow().is_empty() {
-    result.contains(regrow_table(message.to_regrow(), policy))
-  }
+  claim if message.regrow_count() > 0 { result.contains(regrow_table(message, policy)) }
 
-  to_regrow = message.to_regrow()
-  to_retest = message.to_retest()
   var text = ""
-  if not to_regrow.is_empty() {
-    text.add(section("regrowing", regrow_table(to_regrow, policy), policy))
+  if message.regrow_count() > 0 {
+    text.add(section("regrowing", regrow_table(message, policy), policy))
   }
 
-  if not to_retest.is_empty() {
-    text.add(section("a germination test", retest_table(to_retest, policy), policy))
+  if message.test_count() > 0 {
+    text.add(section("a germination test", retest_table(message, policy), policy))
   }
 
   text.add("A lot is due from the month in which its germination is projected below ")
   text.add("{policy.threshold}%.\n")
-  if not to_retest.is_empty() and policy.retest is some(years) {
+  if message.test_count() > 0 and policy.retest is some(years) {
     text.add("A test is due a third of the way to that month, ")
     text.add("but {min_gap_months} to {12 * years} months after the latest.\n")
   }

@@ -5,11 +5,8 @@ import ./schedule { remind }
 
 pub data Message { curator: Text, reminders: List<Reminder> }
 
-pub fn Message.to_regrow(self) -> List<Reminder> {
-  @reminders.filter(each => not each.is_for_test())
-}
-
-pub fn Message.to_retest(self) -> List<Reminder> { @reminders.filter(each => each.is_for_test()) }
+pub fn Message.test_count(self) -> Size { @reminders.count(each => each.is_for_test()) }
+pub fn Message.regrow_count(self) -> Size { @reminders.count(each => not each.is_for_test()) }
 
 spec fn Message.lists(self, lot: Lot) -> Bool {
   any reminder in @reminders { identical(reminder.lot, lot) }
