@@ -84,7 +84,7 @@ proof fn better_test_passes(test: Test, worst: Test, threshold: Threshold) {
   }
 }
 
-spec fn is_latest(test: Test, lot: Lot) -> Bool {
+pub spec fn is_latest(test: Test, lot: Lot) -> Bool {
   every other in lot.tests { other.date <= test.date }
 }
 
@@ -184,7 +184,9 @@ pub spec fn is_due(lot: Lot, policy: Policy) -> Bool {
 
 // Returns the lot's reminder, or none if it isn't due within the horizon.
 pub fn flag(lot: Lot, policy: Policy) -> Reminder? {
-  claim if result is some(reminder) { identical(reminder.lot, lot) and reminder.due.day == 1 }
+  claim if result is some(reminder) {
+    identical(reminder.lot, lot) and reminder.due.day == 1 and reminder.task is :regrow
+  }
 
   claim (result is not none) == is_due(lot, policy)
 

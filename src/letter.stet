@@ -8,7 +8,7 @@ import ./flagging {
 import ./lots { Lot }
 import ./messages { Message }
 import ./projection { has_three_dates, project }
-import ./schedule { min_gap_months }
+import ./schedule { eventual_regrowing, min_gap_months, remind }
 
 // A mark beside a lot, which is explained below the table. They're in order of urgency.
 table Note        | label: Str                      | meaning: Str {
@@ -61,6 +61,24 @@ pub proof fn marks_follow_the_rules(lot: Lot, policy: Policy) {
   }
 }
 
+// A lot has the marks of its regrow date, in either table, and those for having too few seeds.
+pub proof fn marks_follow_the_schedule(lot: Lot, policy: Policy) {
+  claim if remind(lot, policy) is some(reminder) {
+    marks = notes(reminder, policy)
+    usual = notes(eventual_regrowing(lot, policy), policy)
+    lacks_seeds = reminder.task is :regrow_instead_of_test
+
+    // Its latest tests alone set its date, though it was already due.
+    is_brought_forward = lacks_seeds and not lot.tests.is_empty() and flag(lot, policy) is not none
+    marks.has(:too_few_seeds) == lacks_seeds
+      and marks.has(:never_tested) == usual.has(:never_tested)
+      and marks.has(:below_threshold) == usual.has(:below_threshold)
+      and marks.has(:too_few_tests) == usual.has(:too_few_tests)
+      and marks.has(:no_decline) == usual.has(:no_decline)
+      and marks.has(:slow_fit) == (usual.has(:slow_fit) or is_brought_forward and usual.is_empty())
+  }
+}
+
 fn row(reminder: Reminder, policy: Policy) -> List<Text> {
   claim result.size == 7
     and result[0] == "{reminder.due}"
@@ -89,6 +107,14 @@ fn row(reminder: Reminder, policy: Policy) -> List<Text> {
 
 // Returns the lot's row as it would be for regrowing, with the two columns that a test adds.
 fn retest_row(reminder: Reminder, policy: Policy) -> List<Text> {
+  claim result.size == 9
+    and result[0] == "{reminder.due}"
+    and result[1] == reminder.lot.id
+    and result[4] == reminder.lot.seeds_remaining.with_commas()
+  claim if reminder.task is :retest(seeds, _) { result[5] == "{seeds}" }
+  claim if reminder.task is :retest(_, some(regrow)) { result[7] == "{regrow}" }
+  claim every note in notes(reminder, policy) { result[8].contains(note.label) }
+
   :retest(sow, regrow_date) = reminder.task else panic("the reminder is for a test")
   var cells = row(reminder, policy)
   cells.insert(5, "{sow}")
@@ -108,7 +134,12 @@ fn regrow_table(message: Message, policy: Policy) -> Text {
   var rows: List<List<Text>> = [
     ["Due", "Lot", "Accession", "Species", "Seeds left", "Latest test", "Notes"],
   ]
-  for reminder in message.reminders {
+  for at, reminder in message.reminders {
+    invariant rows.size >= 1
+      and rows[1..] == message.reminders[..at]
+        .filter(each => not each.is_for_test())
+        .map(each => row(each, policy))
+
     if not reminder.is_for_test() { rows.push(row(reminder, policy)) }
   }
 
@@ -116,13 +147,26 @@ fn regrow_table(message: Message, policy: Policy) -> Text {
 }
 
 fn retest_table(message: Message, policy: Policy) -> Text {
+  // Below the header there's a row for every lot to test, in order, and no other.
+  claim any unicode.format_table(rows, _) returned text {
+    reminders = message.reminders.filter(each => each.is_for_test())
+    result == text
+      and rows.size == 1 + reminders.size
+      and every at, reminder in reminders { rows[1 + at] == retest_row(reminder, policy) }
+  }
+
   var rows: List<List<Text>> = [
     [
       "Test due", "Lot", "Accession", "Species", "Seeds left", "Sow", "Latest test", "Regrow",
       "Notes",
     ],
   ]
-  for reminder in message.reminders {
+  for at, reminder in message.reminders {
+    invariant rows.size >= 1
+      and rows[1..] == message.reminders[..at]
+        .filter(each => each.is_for_test())
+        .map(each => retest_row(each, policy))
+
     if reminder.is_for_test() { rows.push(retest_row(reminder, policy)) }
   }
 
@@ -163,6 +207,7 @@ fn section(due_for: Str, lots_table: Str, policy: Policy) -> Text {
 
 pub fn body(message: Message, policy: Policy) -> Text {
   claim if message.regrow_count() > 0 { result.contains(regrow_table(message, policy)) }
+  claim if message.test_count() > 0 { result.contains(retest_table(message, policy)) }
 
   var text = ""
   if message.regrow_count() > 0 {

@@ -90,7 +90,7 @@ fn share_out(reminders: [Reminder]) -> List<Message> {
 pub fn plan(lots: [Lot], policy: Policy) -> List<Message> {
   // Together these say that a lot that's due is listed exactly once, in its curator's message.
   claim every lot in lots {
-    if is_due(lot, policy) or needs_regrowing(lot, policy) {
+    if is_due(lot, policy) or needs_regrowing(lot, policy) or remind(lot, policy) is not none {
       any message in result { message.lists(lot) }
     }
   }

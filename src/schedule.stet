@@ -1,6 +1,9 @@
 // Decides whether a lot is due for a germination test, and by which month.
 import time { Date }
-import ./flagging { GapYears, Policy, Reminder, Task, cut_short, flag, without_history }
+import ./flagging {
+  GapYears, Policy, Reminder, Task, cut_short, flag, has_failed_latest_test, is_latest,
+  without_history,
+}
 import ./lots { Lot }
 
 pub const min_gap_months = 12
@@ -8,6 +11,22 @@ const min_sown = 20
 const max_sown = 100
 
 const end_of_calendar = Date { year: 9999, month: 12, day: 31 }
+
+spec fn month_number(date: Date) -> Int { 12 * date.year + date.month }
+
+// The number of the month in which the next test is due.
+spec fn test_month(latest: Date, regrow_date: Date, longest_gap: Int) -> Int {
+  third = (month_number(regrow_date) - month_number(latest)).floor_div(3)
+  month_number(latest) + min(max(third, 12), 12 * longest_gap)
+}
+
+// Whether `task` is a test of the right size, or regrowing for a lot that can't spare one.
+spec fn is_test_of(task: Task, lot: Lot, regrow_date: Date?) -> Bool {
+  if lot.seeds_remaining < 200 { return task is :regrow_instead_of_test }
+  task is :retest(sow, shown)
+    and sow == min(lot.seeds_remaining, 1000) / 10
+    and shown == regrow_date
+}
 
 // Returns a test of the lot, or its regrowing if it can't spare the seeds.
 fn test_or_regrow(lot: Lot, regrow_date: Date?) -> Task {
@@ -17,14 +36,34 @@ fn test_or_regrow(lot: Lot, regrow_date: Date?) -> Task {
 
 // Returns the date on which the next test is due, or none if that's after the year 9999.
 fn next_test_date(latest: Date, regrow_date: Date, longest_gap: GapYears) -> Date? {
+  claim match result {
+    some(due) => due.day == 1 and month_number(due) == test_month(latest, regrow_date, longest_gap)
+    none => test_month(latest, regrow_date, longest_gap) > month_number(end_of_calendar)
+  }
+
   months_left = latest.year_month().months_until(regrow_date.year_month())
   latest.with_day(1).plus_months((months_left / 3).clamp(min_gap_months, 12 * longest_gap))
 }
 
 // Returns the reminder to regrow that the lot would get with a long enough horizon.
-fn eventual_regrowing(lot: Lot, policy: Policy) -> Reminder {
+pub fn eventual_regrowing(lot: Lot, policy: Policy) -> Reminder {
+  // Any horizon that's long enough gives the same one.
+  claim identical(flag(lot, Policy { ..policy, horizon_end: end_of_calendar }), some(result))
+  claim if flag(lot, policy) is some(flagged) {
+    identical(flagged, result)
+  } else {
+    result.due > policy.horizon_end
+  }
+
   flag(lot, Policy { ..policy, horizon_end: end_of_calendar })
     else panic("every lot is due by the end of the calendar")
+}
+
+// This rules out the panic above.
+pub proof fn every_lot_has_a_regrow_date(lot: Lot, policy: Policy) {
+  claim if flag(lot, Policy { ..policy, horizon_end: end_of_calendar }) returns found {
+    found is not none
+  }
 }
 
 // Returns the reminder for the lot's next test, or none if that isn't due within the horizon.
@@ -58,10 +97,101 @@ fn limit_by_latest_tests(
 
 // Returns the lot's reminder, to regrow or to test, or none if neither is due within the horizon.
 pub fn remind(lot: Lot, policy: Policy) -> Reminder? {
+  claim if policy.retest is none { identical(result, flag(lot, policy)) }
+
+  // No date, for a test or for regrowing, is later than the lot's regrow date.
+  claim if result is some(reminder) {
+    identical(reminder.lot, lot)
+      and reminder.due.day == 1
+      and reminder.due <= eventual_regrowing(lot, policy).due
+  }
+
+  // Asking for tests never drops a lot, or makes its date later.
+  claim if flag(lot, policy) is some(flagged) {
+    result is some(reminder) and reminder.due <= flagged.due
+  }
+
+  // No lot goes past its longest gap unlisted.
+  claim every test in lot.tests {
+    if policy.retest is some(years)
+        and is_latest(test, lot)
+        and month_number(test.date) + 12 * years <= month_number(policy.horizon_end) {
+      result is not none
+    }
+  }
+
+  // No test takes more than a tenth of the seeds.
+  claim if result is some(reminder) and reminder.task is :retest(sow, _) {
+    10 * sow <= lot.seeds_remaining
+  }
+
+  // A tested lot that's already due keeps its row, unless its latest tests alone would have it
+  // regrown earlier, for lack of seeds.
+  claim if not lot.tests.is_empty() and flag(lot, policy) is some(flagged) {
+    identical(result, some(flagged))
+      or lot.seeds_remaining < 200
+        and not has_failed_latest_test(lot, policy.threshold)
+        and policy.retest is some(years)
+        and next_test(without_history(lot), policy, years) is some(limit)
+        and limit.due < flagged.due
+        and result is some(reminder)
+        and reminder.due == limit.due
+        and reminder.task is :regrow_instead_of_test
+  }
+
+  // Any other tested lot is listed just when the schedule puts its test within the horizon.
+  claim every test in lot.tests {
+    if policy.retest is some(years) and is_latest(test, lot) and flag(lot, policy) is none {
+      regrowing = eventual_regrowing(lot, policy)
+      month = test_month(test.date, regrowing.due, years)
+      if month <= month_number(policy.horizon_end) {
+        result is some(reminder)
+          and month_number(reminder.due) == month
+          and is_test_of(reminder.task, lot, regrowing.due)
+          and identical(reminder.evidence, regrowing.evidence)
+      } else {
+        result is none
+      }
+    }
+  }
+
+  claim if policy.retest is not none and lot.tests.is_empty() {
+    result is some(reminder)
+      and reminder.due == policy.today.with_day(1)
+      and is_test_of(reminder.task, lot, none)
+      and reminder.evidence is :never_tested
+  }
+
   longest_gap = policy.retest else return flag(lot, policy)
   if not lot.tests.is_empty() and flag(lot, policy) is some(flagged) {
     return limit_by_latest_tests(flagged, policy, longest_gap)
   }
 
   next_test(lot, policy, longest_gap)
+}
+
+// With tests asked for too, a lot's earlier rows can't hide it, or put off its test or its
+// regrowing.
+pub proof fn earlier_tests_never_delay(lot: Lot, policy: Policy) {
+  require not has_failed_latest_test(lot, policy.threshold)
+
+  claim if remind(lot, policy) returns found
+      and remind(without_history(lot), policy) is some(limit) {
+    found is some(reminder)
+      and (reminder.due <= limit.due or limit.is_for_test() and reminder.task is :regrow)
+  }
+
+  alone = without_history(lot)
+  flagging.latest_tests_stand_alone(lot, alone, policy.threshold)
+  flagging.earlier_tests_never_delay(lot, policy)
+  flagging.earlier_tests_never_delay(lot, Policy { ..policy, horizon_end: end_of_calendar })
+  if policy.retest is some(years) and not lot.tests.is_empty() {
+    own = eventual_regrowing(lot, policy)
+    latest_only = eventual_regrowing(alone, policy)
+    prove own.due <= latest_only.due
+    if own.evidence is :tested(a, _) and latest_only.evidence is :tested(b, _) {
+      prove a.date == b.date
+      prove test_month(a.date, own.due, years) <= test_month(b.date, latest_only.due, years)
+    }
+  }
 }

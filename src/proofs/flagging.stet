@@ -1,7 +1,7 @@
 // Lemmas for the claims that a lot's latest tests limit its date.
 part of flagging
 
-proof fn latest_tests_stand_alone(lot: Lot, alone: Lot, threshold: Threshold) {
+pub proof fn latest_tests_stand_alone(lot: Lot, alone: Lot, threshold: Threshold) {
   require identical(alone, Lot { ..lot, tests: lot.tests.filter(test => is_latest(test, lot)) })
 
   claim identical(alone.tests.filter(test => is_latest(test, alone)), alone.tests)
