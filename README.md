@@ -1,7 +1,8 @@
 # regrow
 
 Projects when each seed lot's germination will fall below the regeneration threshold, and emails
-each curator the lots that are due within the planning horizon.
+each curator the lots that are due within the planning horizon. It can also tell them which lots to
+retest.
 
 ## Running it
 `stet build` writes the program to tmp/main. This prints the messages for the bank in example/,
@@ -19,6 +20,7 @@ To send them, name your mail relay and a sender:
 |-|-|
 | `--threshold PERCENT` | The germination below which a lot is regrown, 85 by default. |
 | `--horizon MONTHS` | How far ahead to plan, 24 by default. |
+| `--retest YEARS` | Also list the lots that are due for a germination test. YEARS is the longest gap between tests, from 1 to 40. |
 | `--today DATE` | Plan as of this date, and not the machine's local one. |
 | `--only CURATOR` | Write to just this curator, as after a message has failed. |
 | `--no-tls` | Use a relay that has no TLS. It has to be on this machine. |
@@ -61,6 +63,22 @@ made up. A test's temperature and moisture are those of the lot's storage since 
 A wrong row of storage can still delay a date as far as the default slope allows, and the latest row
 is taken on trust.
 
+## When a lot is retested
+With `--retest YEARS`, a curator's one message has a second table, of the lots to test.
+- A tested lot that's already due for regrowing keeps its row, and isn't retested.
+- Any other tested lot has a regrow date, which is the date that a long enough horizon would give
+  it. Its test is due a third of the way from its latest test's month to that one, rounded down to
+  whole months, but at least 12 and at most YEARS × 12 months after the latest. It's due on the
+  first of the month, which may be in the past.
+- A lot with no tests is due for a test on the first of this month, instead of for regrowing.
+- A lot is listed if its test is due on or before the horizon's last day.
+- A test sows a tenth of the seeds left, rounded down, and 100 at most. If that's under 20, the lot
+  is listed for regrowing instead, on the date that its test was due, and is marked "too few seeds
+  to test".
+- There's one exception to the first rule, so that earlier tests never delay a lot's regrowing. If
+  its latest tests alone would have it regrown earlier for lack of seeds, it gets that date, and is
+  marked "too few seeds to test, default slope (slow fit)".
+
 ## What's proved
 These hold of any run that doesn't crash or hang.
 
@@ -76,7 +94,7 @@ These hold of any run that doesn't crash or hang.
 - If the tests of a lot's latest date all pass, and by themselves would cross earlier, that crossing
   counts instead, unless the two are tied on one day. Otherwise the lot's own does.
 
-**Flags and dates**
+**Flags and dates,** without `--retest`
 - A lot is flagged exactly when it has no tests, or a test on its latest date is below the threshold,
   or it crosses in or before the month in which the horizon ends.
 - Its date is the first of the month of its crossing, or of its failed latest test if that's earlier.
@@ -85,11 +103,22 @@ These hold of any run that doesn't crash or hang.
 - If a lot's latest tests pass, and it would be flagged with those alone, it's flagged, and is due
   no later than it would be then. No lot is due later than its own line's crossing.
 
+**With `--retest`**
+- Whether a lot is listed, its date, and the seeds to sow are as in "When a lot is retested".
+- A lot whose longest gap runs out within the horizon is listed, to test or to regrow.
+- A lot that's flagged without `--retest` is still listed, and its date is no later. No lot's date
+  is later than its regrow date.
+- No test takes more than a tenth of a lot's seeds.
+- If a lot's latest tests pass, and it would be listed with those alone, it's listed. Its date is no
+  later than it would be then, unless it's now due for regrowing where it would have been tested.
+
 **Messages**
-- Each flagged lot is listed exactly once, in its own curator's message, which is sorted by date.
-- The message's table is made from one row for each of its lots, in that order. A row has the lot's
-  date, id and remaining seeds, and each mark that applies, such as "default slope (slow fit)". A
-  date with no mark is that of the lot's own fit.
+- Each lot to regrow or to test is listed exactly once, in its own curator's message, which is
+  sorted by date.
+- Each table is made from one row for each of the message's lots of its kind, in that order, so no
+  lot is in both. A row has the lot's date, id and remaining seeds, and each mark that applies, such
+  as "default slope (slow fit)". A test's row also has the seeds to sow, and the regrow date if
+  there is one. A regrow date with no mark is that of the lot's own fit.
 
 **A run**
 - A row that can't be parsed or is refused fails its file, and then nothing is sent. Adding a lot or
@@ -104,15 +133,17 @@ These hold of any run that doesn't crash or hang.
 ## What's only tested
 - That the fit is the likeliest line, the conversion of a percentage to probits, and the equation
   for storage. The proofs take their answers as given. They're compared with a published regression
-  and tables, and the mail for 10,000 lots in changing storage with a separate model's. With storage
-  as absurd as 100 °C at 100% moisture, the fit can be inexact, and its date wrong.
+  and tables, and the mail for 10,000 lots in changing storage, with and without `--retest`, with a
+  separate model's. With storage as absurd as 100 °C at 100% moisture, the fit can be inexact, and
+  its date wrong.
 - That in steady storage, results that only fall are fitted, and those that never fall aren't,
   however many seeds were sown.
 - That a tie between the two crossings goes to the fit, and what counts as a tie.
 - That ordinary lots are within the limits of the crossing's proof.
 - Parsing the files: that no row is skipped or dropped after it's added, which rows are refused,
   that they're named, and that a species gets its own row's values.
-- The wording and layout of a message, what a dry run prints, and naming a curator who was missed.
+- The wording and layout of a message, its counts of lots, the order of lots with the same date,
+  what a dry run prints, and naming a curator who was missed.
 - That valid files and options are accepted, and that the mail library delivers what it's given. TLS
   and the login are only tested against a simulated relay.
 
