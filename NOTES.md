@@ -1,14 +1,11 @@
 # Notes
 
 ## Open questions about the spec
-1. Should rule 8 cover the date of a lot with too few seeds to test? Take a barley lot of 150 seeds
-   with `--retest 10`. On its latest test alone, 183/200 in 2018, it's due for regrowing in 2023-10,
-   when its test would have been. With its two earlier tests it's already due, in 2027-12, and the
-   ticket says that it keeps that row. Its earlier tests would then delay it by four years, so for
-   now rule 8 wins, and it's due in 2023-10.
-2. Should a lot with too few seeds to test keep its early date once the horizon reaches its regrow
-   date? For now it doesn't, as the ticket says. So with its latest test alone, that lot is due in
-   2023-10 in every run until 2033, and from then on in 2035-01.
+1. Should a low lot whose regrow date has passed keep that date? The ticket has every low lot due on
+   the first of this month. But a lot that crossed in 2020-09 would then be due in 2027-01, which
+   breaks rule 1, and moves it down its curator's list. So for now a low lot is due on the earlier
+   of its regrow date and the first of this month. That includes a regrow date that's the month of
+   a failed latest test, since the lot had crossed by then.
 
 ## Rules that must always hold
 1. A lot's date is the first of a month, and is never later than its fitted crossing.
@@ -27,11 +24,17 @@
 12. `--retest` never drops a lot from a curator's message or makes its date later, and no lot is in
     both tables.
 13. No test that's asked for takes more than a tenth of a lot's seeds.
+14. Every low lot, which is one with fewer seeds than `--min-seeds`, is listed for regrowing, and is
+    never called in for a test.
+15. `--min-seeds` changes nothing for a lot that isn't low.
+16. A longer horizon never changes the date of a lot that can't spare a test.
 
 ## Other rules
 - Tests that show no decline use the species' default slope, and the lot is marked "no decline".
 - A lot with no tests is due in the current month, and is marked "never tested". With `--retest`
-  it's due for a test, if it can spare one, and otherwise for regrowing.
+  it's due for a test, if it can spare one and isn't low, and otherwise for regrowing.
+- A low lot has the same row with `--retest` as without. So it's never marked "too few seeds to
+  test", and doesn't get the date of an overdue test, as it would if it weren't low.
 - Too few tests means tests on fewer than three different dates.
 - Temperature and moisture scale the decline by the Ellis-Roberts viability equation. A test's row
   gives the conditions since the test before it.
@@ -45,13 +48,12 @@
   the default slope is followed back into harsher storage.
 - Rule 8 compares a date for regrowing with another, and a test's date with another. A lot that's
   already due for regrowing and can spare a test keeps its row, however early its latest tests alone
-  would have called it in for one. One that can't spare a test gets that date if it's earlier, with
-  the marks "too few seeds to test" and "default slope (slow fit)".
+  would have called it in for one.
 - The fit's crossing and the default slope's are compared before they're rounded, so a lot can be
   marked "slow fit" though its month is the same. Two on the same day and within three minutes are a
   tie, since the fit is no more exact than that.
-- A row and a message's explanations give marks in the same order: "below threshold", "never
-  tested", "too few seeds to test", and then the default slope's, with "slow fit" last.
+- A row and a message's explanations give marks in the same order: "low stock", "below threshold",
+  "never tested", "too few seeds to test", and then the default slope's, with "slow fit" last.
 - A message with nothing to retest has no line on when a test is due, even if one of its lots has
   too few seeds to test.
 - The lines that report a message as sent or missed count the lots of both tables.
