@@ -123,11 +123,6 @@ pub spec fn is_cut_short(lot: Lot, threshold: Threshold) -> Bool {
     )
 }
 
-// Returns the basis of a lot whose date was brought forward to that of its latest tests alone.
-pub fn cut_short(basis: Basis) -> Basis {
-  if basis == :fitted { :slow_fit } else { basis }
-}
-
 // Returns the crossing that counts. A fit that barely falls, or harsh storage in the past, can put
 // a lot's own crossing off by centuries, so it gets no longer than its latest tests alone would.
 fn forecast(lot: Lot, threshold: Threshold) -> Projection {
@@ -150,7 +145,7 @@ fn forecast(lot: Lot, threshold: Threshold) -> Projection {
 
   limit = project(alone, threshold).crossing
   if is_earlier(limit, own.crossing) {
-    Projection { crossing: limit, basis: cut_short(own.basis) }
+    Projection { crossing: limit, basis: if own.basis == :fitted { :slow_fit } else { own.basis } }
   } else {
     own
   }

@@ -66,16 +66,12 @@ pub proof fn marks_follow_the_schedule(lot: Lot, policy: Policy) {
   claim if remind(lot, policy) is some(reminder) {
     marks = notes(reminder, policy)
     usual = notes(eventual_regrowing(lot, policy), policy)
-    lacks_seeds = reminder.task is :regrow_instead_of_test
-
-    // Its latest tests alone set its date, though it was already due.
-    is_brought_forward = lacks_seeds and not lot.tests.is_empty() and flag(lot, policy) is not none
-    marks.has(:too_few_seeds) == lacks_seeds
+    marks.has(:too_few_seeds) == (reminder.task is :regrow_instead_of_test)
       and marks.has(:never_tested) == usual.has(:never_tested)
       and marks.has(:below_threshold) == usual.has(:below_threshold)
       and marks.has(:too_few_tests) == usual.has(:too_few_tests)
       and marks.has(:no_decline) == usual.has(:no_decline)
-      and marks.has(:slow_fit) == (usual.has(:slow_fit) or is_brought_forward and usual.is_empty())
+      and marks.has(:slow_fit) == usual.has(:slow_fit)
   }
 }
 

@@ -665,3 +665,47 @@ test "the longest gap is a whole number of years from 1 to 40" with scenarios {
     expect result.exit_code == 2 and result.stdout == "" and result.stderr.contains("--retest")
   })
 }
+
+test "a lot that can't spare a test has the same date whatever the horizon" with scenarios {
+  with_bank(() => {
+    lots = """
+      B-230,GB 230,Hordeum vulgare,ann@bank.example,150
+      B-231,GB 231,Hordeum vulgare,ann@bank.example,150
+      B-232,GB 232,Hordeum vulgare,ann@bank.example,200
+      B-233,GB 233,Hordeum vulgare,ann@bank.example,150
+      B-234,GB 234,Hordeum vulgare,ann@bank.example,150
+      """
+    tests = """
+      B-230,2018-03-12,200,183,-18,5
+      B-231,2002-03-11,200,195,-18,5
+      B-231,2012-03-12,200,189,-18,5
+      B-231,2022-03-14,200,179,-18,5
+      B-232,2002-03-11,200,195,-18,5
+      B-232,2012-03-12,200,189,-18,5
+      B-232,2022-03-14,200,179,-18,5
+      B-233,2026-09-01,400,341,-18,5
+      B-234,2026-10-12,50,41,-18,5
+      """
+    text = """
+      To: ann@bank.example
+      Subject: Seed regeneration: 5 lots due by 2029-01-07
+
+      As of 2027-01-07, these lots of yours are due for regrowing by 2029-01-07.
+
+      Due         Lot    Accession  Species          Seeds left  Latest test         Notes
+      2020-09-01  B-234  GB 234     Hordeum vulgare         150  2026-10-12 41/50    below threshold, default slope (too few tests)
+      2023-10-01  B-230  GB 230     Hordeum vulgare         150  2018-03-12 183/200  too few seeds to test, default slope (too few tests)
+      2024-03-01  B-231  GB 231     Hordeum vulgare         150  2022-03-14 179/200  too few seeds to test
+      2027-03-01  B-233  GB 233     Hordeum vulgare         150  2026-09-01 341/400  default slope (too few tests)
+      2028-04-01  B-232  GB 232     Hordeum vulgare         200  2022-03-14 179/200
+
+      A lot is due from the month in which its germination is projected below 85%.
+      * below threshold: the latest test fell short.
+      * too few seeds to test: it's due when its test would have been.
+      * default slope (too few tests): projected at the species' usual decline.
+      """
+    write_lots(lots, tests)
+    expect preview("--retest 10") == printed(text)
+    expect preview("--horizon 120 --retest 10") == printed(text.replace("2029-01-07", "2037-01-07"))
+  })
+}

@@ -1,8 +1,7 @@
 // Decides whether a lot is due for a germination test, and by which month.
 import time { Date }
 import ./flagging {
-  GapYears, Policy, Reminder, Task, cut_short, flag, has_failed_latest_test, is_latest,
-  without_history,
+  GapYears, Policy, Reminder, Task, flag, has_failed_latest_test, is_latest, without_history,
 }
 import ./lots { Lot }
 
@@ -76,20 +75,13 @@ fn next_test(lot: Lot, policy: Policy, longest_gap: GapYears) -> Reminder? {
   Reminder { ..regrowing, due, task: test_or_regrow(lot, regrowing.due) }
 }
 
-// A lot that can't spare a test is due for regrowing when its test would have been. Earlier tests
-// that make it due in its own right mustn't put that off, so it gets the earlier of the two dates.
-fn limit_by_latest_tests(
-  take flagged: Reminder,
-  policy: Policy,
-  longest_gap: GapYears,
-) -> Reminder {
+// A lot that can't spare a test is due for regrowing when its test would have been, even if it's
+// due later in its own right.
+fn limit_by_test_date(take flagged: Reminder, longest_gap: GapYears) -> Reminder {
   if test_or_regrow(flagged.lot, none) is :retest(_, _) { return flagged }
-  :tested(latest, basis) = flagged.evidence else return flagged
-  alone = without_history(flagged.lot)
-  if flag(alone, policy) is none
-      and next_test(alone, policy, longest_gap) is some(limit)
-      and limit.due < flagged.due {
-    return Reminder { ..limit, lot: flagged.lot, evidence: :tested(latest, cut_short(basis)) }
+  :tested(latest, _) = flagged.evidence else return flagged
+  if next_test_date(latest.date, flagged.due, longest_gap) is some(due) and due < flagged.due {
+    return Reminder { ..flagged, due, task: :regrow_instead_of_test }
   }
 
   flagged
@@ -125,21 +117,32 @@ pub fn remind(lot: Lot, policy: Policy) -> Reminder? {
     10 * sow <= lot.seeds_remaining
   }
 
-  // A tested lot that's already due keeps its row, unless its latest tests alone would have it
-  // regrown earlier, for lack of seeds.
-  claim if not lot.tests.is_empty() and flag(lot, policy) is some(flagged) {
+  // A tested lot that's already due keeps its row, if it can spare a test.
+  claim if not lot.tests.is_empty()
+      and lot.seeds_remaining >= 200
+      and flag(lot, policy) is some(flagged) {
     identical(result, some(flagged))
-      or lot.seeds_remaining < 200
-        and not has_failed_latest_test(lot, policy.threshold)
-        and policy.retest is some(years)
-        and next_test(without_history(lot), policy, years) is some(limit)
-        and limit.due < flagged.due
-        and result is some(reminder)
-        and reminder.due == limit.due
-        and reminder.task is :regrow_instead_of_test
   }
 
-  // Any other tested lot is listed just when the schedule puts its test within the horizon.
+  // One that can't is due on the earlier of its regrow date and its test's, and on a tie the regrow
+  // date counts.
+  claim every test in lot.tests {
+    if policy.retest is some(years) and is_latest(test, lot) and lot.seeds_remaining < 200 {
+      regrowing = eventual_regrowing(lot, policy)
+      month = test_month(test.date, regrowing.due, years)
+      if month >= month_number(regrowing.due) {
+        identical(result, flag(lot, policy))
+      } else if result is some(reminder) {
+        month_number(reminder.due) == month
+          and reminder.task is :regrow_instead_of_test
+          and identical(reminder.evidence, regrowing.evidence)
+      } else {
+        month > month_number(policy.horizon_end)
+      }
+    }
+  }
+
+  // A tested lot that isn't due is listed just when the schedule puts its test within the horizon.
   claim every test in lot.tests {
     if policy.retest is some(years) and is_latest(test, lot) and flag(lot, policy) is none {
       regrowing = eventual_regrowing(lot, policy)
@@ -164,7 +167,7 @@ pub fn remind(lot: Lot, policy: Policy) -> Reminder? {
 
   longest_gap = policy.retest else return flag(lot, policy)
   if not lot.tests.is_empty() and flag(lot, policy) is some(flagged) {
-    return limit_by_latest_tests(flagged, policy, longest_gap)
+    return limit_by_test_date(flagged, longest_gap)
   }
 
   next_test(lot, policy, longest_gap)

@@ -45,10 +45,24 @@ test "a lot is listed once the horizon reaches its test's month" {
 }
 
 test "a lot that's due for regrowing isn't retested" {
-  seeds = each(199, 1200)
-  expect reminded([tested("2025-01-15", 95)], seeds, "2037-03-01")
+  expect reminded([tested("2025-01-15", 95)], each(200, 1200), "2037-03-01")
     == (date("2037-03-01"), Task.regrow)
-  expect reminded([tested("2026-06-15", 80)], seeds) == (date("2022-07-01"), Task.regrow)
+  expect reminded([tested("2026-06-15", 80)], each(199, 1200)) == (date("2022-07-01"), Task.regrow)
+}
+
+test "a lot that can't spare a test keeps its date once the horizon reaches its regrow date" {
+  expect reminded([tested("2025-01-15", 95)], 199, each("2037-02-28", "2037-03-01", "9999-12-31"))
+    == (date("2029-01-01"), Task.regrow_instead_of_test)
+}
+
+// These results cross after 10, 12 and 15 months, and the next test is due after 12.
+test "a lot's regrow date counts unless its test's is strictly the earlier" {
+  test = tested("2026-06-01", 86)
+  expect reminded([test], 199) == (date("2027-04-01"), Task.regrow)
+  expect reminded([Test { ..test, sown: 500, germinated: 431 }], 199)
+    == (date("2027-06-01"), Task.regrow)
+  expect reminded([Test { ..test, sown: 200, germinated: 173 }], 199)
+    == (date("2027-06-01"), Task.regrow_instead_of_test)
 }
 
 test "a lot that outlasts the calendar is still tested" {
@@ -64,8 +78,8 @@ test "a lot that outlasts the calendar is still tested" {
   expect remind(lot, policy)?.task == Task.retest(100, date("9999-12-01"))
 }
 
-// By its fit this lot is due in 2027-12. On its latest test alone it would last until 2035-01, and
-// be due for a test in 2023-10.
+// By its fit this lot is due in 2027-12, and its test in 2021-06. On its latest test alone it would
+// last until 2035-01, and be due for a test in 2023-10.
 fn declining_tests() -> List<Test> {
   [("1998-03-10", 196), ("2008-04-02", 190), ("2018-03-21", 183)].map(((on, germinated)) => Test {
     date: date(on),
@@ -86,12 +100,12 @@ test "earlier tests don't put off the regrowing of a lot that can't spare a test
   var lot = Lot { ..barley(declining_tests()), seeds_remaining: 199 }
   lot.species.default_slope = 0.02
   expect remind(Lot { ..lot, tests: [lot.tests[2]] }, policy)?.due == date("2023-10-01")
-  expect remind(lot, policy)?.due == date("2023-10-01")
+  expect remind(lot, policy)?.due == date("2021-06-01")
   expect remind(lot, policy)?.task == Task.regrow_instead_of_test
-  expect remind(lot, policy)?.evidence == Evidence.tested(lot.tests[2], :slow_fit)
+  expect remind(lot, policy)?.evidence == Evidence.tested(lot.tests[2], :fitted)
 
-  // It keeps its row if it can spare a test, or if that test wouldn't have been due any earlier.
+  // It keeps its row if it can spare a test, and its date doesn't depend on the default slope.
   expect remind(Lot { ..lot, seeds_remaining: 200 }, policy)?.due == date("2027-12-01")
   lot.species.default_slope = 0.001
-  expect remind(lot, policy) == flag(lot, policy)
+  expect remind(lot, policy)?.due == date("2021-06-01")
 }

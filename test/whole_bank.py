@@ -155,23 +155,16 @@ def reminder_with_retest(species, tests, seeds):
         return Row(regrow, notes, str(sow), "-")
 
     latest = tests[-1].on
-    if regrow <= HORIZON_END.isoformat():
-        # Rule 8 of NOTES.md: it's due for regrowing no later than on its latest tests alone.
-        latest_tests = tuple(test for test in tests if test.on == latest)
-        if latest_tests != tests and "below threshold" not in notes:
-            alone = reminder_with_retest(species, latest_tests, seeds)
-            if alone and not alone.sow and alone.due < regrow:
-                return Row(alone.due, "too few seeds to test, default slope (slow fit)")
-        return Row(regrow, notes)
-
     months = 12 * (int(regrow[:4]) - latest.year) + int(regrow[5:7]) - latest.month
     years, month = divmod(latest.month - 1 + min(max(months // 3, 12), RETEST_YEARS * 12), 12)
-    due = date(latest.year + years, month + 1, 1)
-    if due > HORIZON_END:
-        return None
-    if sow < 20:
-        return Row(due.isoformat(), ", ".join(filter(None, ["too few seeds to test", notes])))
-    return Row(due.isoformat(), notes, str(sow), regrow)
+    test_due = date(latest.year + years, month + 1, 1).isoformat()
+    if sow < 20 and test_due < regrow:
+        row = Row(test_due, ", ".join(filter(None, ["too few seeds to test", notes])))
+    elif sow < 20 or regrow <= HORIZON_END.isoformat():
+        row = Row(regrow, notes)
+    else:
+        row = Row(test_due, notes, str(sow), regrow)
+    return row if row.due <= HORIZON_END.isoformat() else None
 
 
 class Relay(socketserver.StreamRequestHandler):
