@@ -6,15 +6,26 @@ import ./lots { Lot, Test, Threshold }
 import ./projection { Basis, Projection, project }
 
 pub type GapYears = Int where 1 <= it <= 40
+pub type MinSeeds = Int where 1 <= it <= 1_000_000
 
 // `horizon_end` is the last day of the planning horizon. `retest` is the longest gap between tests,
-// or none if no tests are asked for.
-pub data Policy { today: Date, horizon_end: Date, threshold: Threshold, retest: GapYears? = none }
+// or none if no tests are asked for. A lot with fewer seeds than `min_seeds` is low.
+pub data Policy {
+  today: Date,
+  horizon_end: Date,
+  threshold: Threshold,
+  retest: GapYears? = none,
+  min_seeds: MinSeeds? = none,
+}
 
 pub type Evidence = never_tested | tested(latest: Test, basis: Basis)
 
 // What a curator is asked to do. A lot with no tests has no `regrow_date`.
-pub type Task = regrow | regrow_instead_of_test | retest(sow: Size, regrow_date: Date?)
+pub type Task =
+  | regrow
+  | regrow_for_low_stock
+  | regrow_instead_of_test
+  | retest(sow: Size, regrow_date: Date?)
 
 // A flagged lot.
 pub data Reminder { lot: Lot, due: Date, evidence: Evidence, task: Task = :regrow }

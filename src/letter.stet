@@ -12,6 +12,7 @@ import ./schedule { eventual_regrowing, min_gap_months, remind }
 
 // A mark beside a lot, which is explained below the table. They're in order of urgency.
 table Note        | label: Str                      | meaning: Str {
+  low_stock       | "low stock"                     | "its seed count is under"
   below_threshold | "below threshold"               | "the latest test fell short."
   never_tested    | "never tested"                  | "there's nothing to project from."
   too_few_seeds   | "too few seeds to test"         | "it's due when its test would have been."
@@ -26,6 +27,7 @@ fn notes(reminder: Reminder, policy: Policy) -> List<Note> {
     :tested(latest, _) => if is_below(latest, policy.threshold) { [:below_threshold] } else { [] }
   }
 
+  if reminder.task is :regrow_for_low_stock { found.insert(0, :low_stock) }
   if reminder.task is :regrow_instead_of_test { found.push(:too_few_seeds) }
   :tested(_, basis) = reminder.evidence else return found
   match basis {
@@ -169,12 +171,19 @@ fn retest_table(message: Message, policy: Policy) -> Text {
   unicode.format_table(rows, [:left, :left, :left, :left, :right, :right])
 }
 
+// Returns the note's meaning, which for low stock ends with the count that was asked for.
+fn explain(note: Note, policy: Policy) -> Text {
+  if note != :low_stock { return note.meaning }
+  count = policy.min_seeds else panic("no lot is low without a count")
+  "{note.meaning} {count.with_commas()}."
+}
+
 // Explains the notes that the message uses.
 fn legend(message: Message, policy: Policy) -> Text {
   var text = ""
   for note in Note.all {
     if message.reminders.any(reminder => notes(reminder, policy).has(note)) {
-      text.add("* {note.label}: {note.meaning}\n")
+      text.add("* {note.label}: {explain(note, policy)}\n")
     }
   }
 

@@ -6,7 +6,7 @@ import time { Date }
 import zone
 import server/mail
 import ./delivery { Mailer, carries }
-import ./flagging { GapYears, Policy }
+import ./flagging { GapYears, MinSeeds, Policy }
 import ./inventory { BadFile, Inventory }
 import ./letter
 import ./lots { Lot, Threshold }
@@ -26,6 +26,7 @@ data Options {
   threshold: Threshold = 85,  // the germination below which a lot is regrown
   horizon: Months = 24,  // how far ahead to plan
   retest: GapYears?,  // also list the lots to test, with this as the longest gap between tests
+  min_seeds: MinSeeds?,  // also regrow the lots that have fewer seeds left than this
   today: Date?,  // plan as of this date
   sender: Text?,  // who the mail is from. It goes through the relay at $SMTP, a HOST:PORT
   only: Text?,  // write to this curator alone, as after a failure
@@ -38,6 +39,7 @@ Options is cli.Cli {
   threshold as "--threshold PERCENT",
   horizon as "--horizon MONTHS",
   retest as "--retest YEARS",
+  min_seeds as "--min-seeds COUNT",
   today as "--today DATE",
   sender as "--from ADDRESS",
   only as "--only CURATOR"
@@ -64,6 +66,7 @@ fn read_policy(options: Options) -> Policy {
   claim if succeeds {
     result.threshold == options.threshold
       and result.retest == options.retest
+      and result.min_seeds == options.min_seeds
       and (options.today is none or options.today == result.today)
       and result.today.plus_months(options.horizon) == result.horizon_end
   }
@@ -71,7 +74,13 @@ fn read_policy(options: Options) -> Policy {
   today = options.today else local_date()
   horizon_end =
     today.plus_months(options.horizon) else fail refusal("--horizon goes past the year 9999")
-  Policy { today, horizon_end, threshold: options.threshold, retest: options.retest }
+  Policy {
+    today,
+    horizon_end,
+    threshold: options.threshold,
+    retest: options.retest,
+    min_seeds: options.min_seeds,
+  }
 }
 
 fn read_csv(file: cli.File, read: fn(Str) fails BadFile) {

@@ -1,4 +1,4 @@
-// Decides whether a lot is due for a germination test, and by which month.
+// Decides whether a lot is due for a germination test, or is short of seeds, and by which month.
 import time { Date }
 import ./flagging {
   GapYears, Policy, Reminder, Task, flag, has_failed_latest_test, is_latest, without_history,
@@ -87,9 +87,22 @@ fn limit_by_test_date(take flagged: Reminder, longest_gap: GapYears) -> Reminder
   flagged
 }
 
+pub fn is_low(lot: Lot, policy: Policy) -> Bool {
+  policy.min_seeds is some(count) and lot.seeds_remaining < count
+}
+
+// A low lot is due now, unless its regrow date has passed: no lot is due later than it crosses.
+fn low_stock_regrowing(lot: Lot, policy: Policy) -> Reminder {
+  regrowing = eventual_regrowing(lot, policy)
+  due = min(regrowing.due, policy.today.with_day(1))
+  Reminder { ..regrowing, due, task: :regrow_for_low_stock }
+}
+
 // Returns the lot's reminder, to regrow or to test, or none if neither is due within the horizon.
 pub fn remind(lot: Lot, policy: Policy) -> Reminder? {
-  claim if policy.retest is none { identical(result, flag(lot, policy)) }
+  claim if policy.retest is none and not is_low(lot, policy) {
+    identical(result, flag(lot, policy))
+  }
 
   // No date, for a test or for regrowing, is later than the lot's regrow date.
   claim if result is some(reminder) {
@@ -119,6 +132,7 @@ pub fn remind(lot: Lot, policy: Policy) -> Reminder? {
 
   // A tested lot that's already due keeps its row, if it can spare a test.
   claim if not lot.tests.is_empty()
+      and not is_low(lot, policy)
       and lot.seeds_remaining >= 200
       and flag(lot, policy) is some(flagged) {
     identical(result, some(flagged))
@@ -127,7 +141,10 @@ pub fn remind(lot: Lot, policy: Policy) -> Reminder? {
   // One that can't is due on the earlier of its regrow date and its test's, and on a tie the regrow
   // date counts.
   claim every test in lot.tests {
-    if policy.retest is some(years) and is_latest(test, lot) and lot.seeds_remaining < 200 {
+    if policy.retest is some(years)
+        and is_latest(test, lot)
+        and not is_low(lot, policy)
+        and lot.seeds_remaining < 200 {
       regrowing = eventual_regrowing(lot, policy)
       month = test_month(test.date, regrowing.due, years)
       if month >= month_number(regrowing.due) {
@@ -144,7 +161,10 @@ pub fn remind(lot: Lot, policy: Policy) -> Reminder? {
 
   // A tested lot that isn't due is listed just when the schedule puts its test within the horizon.
   claim every test in lot.tests {
-    if policy.retest is some(years) and is_latest(test, lot) and flag(lot, policy) is none {
+    if policy.retest is some(years)
+        and is_latest(test, lot)
+        and not is_low(lot, policy)
+        and flag(lot, policy) is none {
       regrowing = eventual_regrowing(lot, policy)
       month = test_month(test.date, regrowing.due, years)
       if month <= month_number(policy.horizon_end) {
@@ -158,12 +178,14 @@ pub fn remind(lot: Lot, policy: Policy) -> Reminder? {
     }
   }
 
-  claim if policy.retest is not none and lot.tests.is_empty() {
+  claim if policy.retest is not none and lot.tests.is_empty() and not is_low(lot, policy) {
     result is some(reminder)
       and reminder.due == policy.today.with_day(1)
       and is_test_of(reminder.task, lot, none)
       and reminder.evidence is :never_tested
   }
+
+  if is_low(lot, policy) { return low_stock_regrowing(lot, policy) }
 
   longest_gap = policy.retest else return flag(lot, policy)
   if not lot.tests.is_empty() and flag(lot, policy) is some(flagged) {

@@ -109,3 +109,24 @@ test "earlier tests don't put off the regrowing of a lot that can't spare a test
   lot.species.default_slope = 0.001
   expect remind(lot, policy)?.due == date("2021-06-01")
 }
+
+fn due_when_low(take tests: List<Test>) -> Date? {
+  policy = Policy {
+    today: date("2027-01-07"),
+    horizon_end: date("2029-01-07"),
+    threshold: 85,
+    min_seeds: 1201,
+  }
+
+  remind(barley(tests), policy)?.due
+}
+
+// 86% crosses after 320 days.
+test "a low lot is due this month, unless it crossed in an earlier one" {
+  expect due_when_low([tested("2026-04-01", 86)]) == date("2027-01-01")
+  expect due_when_low([tested("2026-03-01", 86)]) == date("2027-01-01")
+  expect due_when_low([tested("2026-02-01", 86)]) == date("2026-12-01")
+
+  // These pool to 92%, which would last for years, but one of them failed.
+  expect due_when_low([tested("2026-06-15", 84), tested("2026-06-15", 100)]) == date("2026-06-01")
+}

@@ -1,7 +1,7 @@
 #!/usr/bin/env python3
 """Runs the built program on a large bank, through a real SMTP connection, and compares the mail
-that arrives with a plain model of SPEC.md, with and without --retest. Pass a number of lots to try
-another size."""
+that arrives with a plain model of SPEC.md, with and without --retest and --min-seeds. Pass a
+number of lots to try another size."""
 import email
 import email.policy
 import math
@@ -21,6 +21,7 @@ LOT_COUNT = int(sys.argv[1]) if len(sys.argv) > 1 else 10_000
 TODAY, HORIZON_END = date(2027, 1, 7), date(2029, 1, 7)
 THRESHOLD = 0.85
 RETEST_YEARS = 10
+MIN_SEEDS = 1500
 normal = NormalDist()
 rng = random.Random(1)
 
@@ -167,6 +168,13 @@ def reminder_with_retest(species, tests, seeds):
     return row if row.due <= HORIZON_END.isoformat() else None
 
 
+def low_reminder(species, tests):
+    """Returns a low lot's row. By rule 1 of NOTES.md, it's no later than its regrow date."""
+    regrow, notes = regrowing(species, tests)
+    due = min(regrow, TODAY.replace(day=1).isoformat())
+    return Row(due, ", ".join(filter(None, ["low stock", notes])))
+
+
 class Relay(socketserver.StreamRequestHandler):
     received = []
 
@@ -212,17 +220,25 @@ def check_mail(expected):
     Relay.received.clear()
 
 
-lot_rows, test_rows, expected, expected_with_retest = [], [], {}, {}
+lot_rows, test_rows, expected = [], [], {}
 for number in range(LOT_COUNT):
     lot, curator, seeds = f"L{number}", f"c{rng.randrange(20)}@bank.example", rng.randrange(9000)
     species = rng.choice(SPECIES)
     tests = draw_tests(species)
     lot_rows.append(f"{lot},A{number},{species.name},{curator},{seeds}")
     test_rows += [",".join(map(str, [lot, *test])) for test in tests]
-    if row := reminder(species, tests):
-        expected.setdefault(curator, []).append((lot, f"{seeds:,}", row))
-    if row := reminder_with_retest(species, tests, seeds):
-        expected_with_retest.setdefault(curator, []).append((lot, f"{seeds:,}", row))
+    usual, with_retest = reminder(species, tests), reminder_with_retest(species, tests, seeds)
+    low = low_reminder(species, tests) if seeds < MIN_SEEDS else None
+    row_by_options = {
+        "": usual,
+        f"--retest {RETEST_YEARS}": with_retest,
+        f"--min-seeds {MIN_SEEDS}": low or usual,
+        f"--min-seeds {MIN_SEEDS} --retest {RETEST_YEARS}": low or with_retest,
+    }
+    for options, row in row_by_options.items():
+        by_curator = expected.setdefault(options, {})
+        if row:
+            by_curator.setdefault(curator, []).append((lot, f"{seeds:,}", row))
 
 rng.shuffle(test_rows)
 species_rows = [",".join(map(str, species)) for species in SPECIES]
@@ -239,9 +255,8 @@ with socketserver.TCPServer(("127.0.0.1", 0), Relay) as relay:
     # This relay has no TLS, so nothing goes to it unless that's been allowed.
     run = subprocess.run(command, env=settings, timeout=300, capture_output=True)
     assert run.returncode == 1 and Relay.received == [], run
-    subprocess.run([*command, "--no-tls"], env=settings, timeout=300, check=True)
-    check_mail(expected)
 
-    retest = ["--retest", str(RETEST_YEARS)]
-    subprocess.run([*command, "--no-tls", *retest], env=settings, timeout=300, check=True)
-    check_mail(expected_with_retest)
+    for options, by_curator in expected.items():
+        arguments = ["--no-tls", *options.split()]
+        subprocess.run([*command, *arguments], env=settings, timeout=300, check=True)
+        check_mail(by_curator)
