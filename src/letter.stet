@@ -8,7 +8,7 @@ import ./flagging {
 import ./lots { Lot }
 import ./messages { Message }
 import ./projection { has_three_dates, project }
-import ./schedule { eventual_regrowing, min_gap_months, remind }
+import ./schedule { eventual_regrowing, is_low, min_gap_months, remind }
 
 // A mark beside a lot, which is explained below the table. They're in order of urgency.
 table Note        | label: Str                      | meaning: Str {
@@ -63,12 +63,13 @@ pub proof fn marks_follow_the_rules(lot: Lot, policy: Policy) {
   }
 }
 
-// A lot has the marks of its regrow date, in either table, and those for having too few seeds.
+// A lot has the marks of its regrow date, in either table, and those for being short of seeds.
 pub proof fn marks_follow_the_schedule(lot: Lot, policy: Policy) {
   claim if remind(lot, policy) is some(reminder) {
     marks = notes(reminder, policy)
     usual = notes(eventual_regrowing(lot, policy), policy)
-    marks.has(:too_few_seeds) == (reminder.task is :regrow_instead_of_test)
+    marks.has(:low_stock) == is_low(lot, policy)
+      and marks.has(:too_few_seeds) == (reminder.task is :regrow_instead_of_test)
       and marks.has(:never_tested) == usual.has(:never_tested)
       and marks.has(:below_threshold) == usual.has(:below_threshold)
       and marks.has(:too_few_tests) == usual.has(:too_few_tests)
@@ -222,6 +223,9 @@ pub fn body(message: Message, policy: Policy) -> Text {
   if message.test_count() > 0 {
     text.add(section("a germination test", retest_table(message, policy), policy))
   }
+
+  prove if message.regrow_count() > 0 { text.contains(regrow_table(message, policy)) }
+  prove if message.test_count() > 0 { text.contains(retest_table(message, policy)) }
 
   text.add("A lot is due from the month in which its germination is projected below ")
   text.add("{policy.threshold}%.\n")

@@ -130,6 +130,21 @@ pub fn remind(lot: Lot, policy: Policy) -> Reminder? {
     10 * sow <= lot.seeds_remaining
   }
 
+  // Every low lot is listed for regrowing, and is never called in for a test. It's due this month,
+  // or on its regrow date if that has passed.
+  claim if policy.min_seeds is some(count) and lot.seeds_remaining < count {
+    regrowing = eventual_regrowing(lot, policy)
+    result is some(reminder)
+      and reminder.task is :regrow_for_low_stock
+      and reminder.due == min(policy.today.with_day(1), regrowing.due)
+      and identical(reminder.evidence, regrowing.evidence)
+  }
+
+  // No other lot is called low.
+  claim if result is some(reminder) and reminder.task is :regrow_for_low_stock {
+    policy.min_seeds is some(count) and lot.seeds_remaining < count
+  }
+
   // A tested lot that's already due keeps its row, if it can spare a test.
   claim if not lot.tests.is_empty()
       and not is_low(lot, policy)
@@ -195,8 +210,32 @@ pub fn remind(lot: Lot, policy: Policy) -> Reminder? {
   next_test(lot, policy, longest_gap)
 }
 
-// With tests asked for too, a lot's earlier rows can't hide it, or put off its test or its
-// regrowing.
+// A minimum of seeds changes nothing for a lot that has that many.
+pub proof fn minimum_leaves_other_lots_alone(lot: Lot, policy: Policy) {
+  claim if policy.min_seeds is some(count) and lot.seeds_remaining >= count {
+    identical(remind(lot, policy), remind(lot, Policy { ..policy, min_seeds: none }))
+  }
+}
+
+// Asking for tests changes nothing for a low lot.
+pub proof fn tests_leave_low_lots_alone(lot: Lot, policy: Policy) {
+  claim if is_low(lot, policy) {
+    identical(remind(lot, policy), remind(lot, Policy { ..policy, retest: none }))
+  }
+}
+
+// A lot that can't spare a test stays listed as the horizon gets longer, and its date never moves.
+pub proof fn longer_horizon_keeps_the_date(lot: Lot, policy: Policy, later_end: Date) {
+  require lot.seeds_remaining < 200, later_end >= policy.horizon_end
+
+  claim if remind(lot, policy) is some(reminder)
+      and remind(lot, Policy { ..policy, horizon_end: later_end }) returns found {
+    found is some(later) and later.due == reminder.due
+  }
+}
+
+// With tests or a minimum of seeds asked for too, a lot's earlier rows can't hide it, or put off
+// its test or its regrowing.
 pub proof fn earlier_tests_never_delay(lot: Lot, policy: Policy) {
   require not has_failed_latest_test(lot, policy.threshold)
 
