@@ -2,7 +2,7 @@
 
 Projects when each seed lot's germination will fall below the regeneration threshold, and emails
 each curator the lots that are due within the planning horizon. It can also tell them which lots to
-retest.
+retest, and which are running out of seeds.
 
 ## Running it
 `stet build` writes the program to tmp/main. This prints the messages for the bank in example/,
@@ -21,6 +21,7 @@ To send them, name your mail relay and a sender:
 | `--threshold PERCENT` | The germination below which a lot is regrown, 85 by default. |
 | `--horizon MONTHS` | How far ahead to plan, 24 by default. |
 | `--retest YEARS` | Also list the lots that are due for a germination test. YEARS is the longest gap between tests, from 1 to 40. |
+| `--min-seeds COUNT` | Also list for regrowing the lots that have fewer than COUNT seeds left. COUNT is from 1 to 1,000,000. |
 | `--today DATE` | Plan as of this date, and not the machine's local one. |
 | `--only CURATOR` | Write to just this curator, as after a message has failed. |
 | `--no-tls` | Use a relay that has no TLS. It has to be on this machine. |
@@ -63,21 +64,31 @@ made up. A test's temperature and moisture are those of the lot's storage since 
 A wrong row of storage can still delay a date as far as the default slope allows, and the latest row
 is taken on trust.
 
+## When a lot is low
+With `--min-seeds COUNT`, a lot with fewer than COUNT seeds left is low. Without it, no lot is.
+- It's listed for regrowing, however well it germinates, and is due on the first of this month. If
+  its regrow date has already passed, it keeps that date. A lot's regrow date is the one that a long
+  enough horizon would give it, by "How a date is found".
+- Its marks are "low stock", and then those of its regrow date, or "never tested".
+- With `--retest` it has the same row, and isn't retested.
+
 ## When a lot is retested
-With `--retest YEARS`, a curator's one message has a second table, of the lots to test.
-- A tested lot that's already due for regrowing keeps its row, and isn't retested.
-- Any other tested lot has a regrow date, which is the date that a long enough horizon would give
-  it. Its test is due a third of the way from its latest test's month to that one, rounded down to
-  whole months, but at least 12 and at most YEARS × 12 months after the latest. It's due on the
-  first of the month, which may be in the past.
+With `--retest YEARS`, a curator's one message has a second table, of the lots to test. These rules
+are for lots that aren't low.
+- A tested lot's next test is due a third of the way from its latest test's month to that of its
+  regrow date, rounded down to whole months, but at least 12 and at most YEARS × 12 months after the
+  latest. It's due on the first of the month, which may be in the past.
 - A lot with no tests is due for a test on the first of this month, instead of for regrowing.
-- A lot is listed if its test is due on or before the horizon's last day.
 - A test sows a tenth of the seeds left, rounded down, and 100 at most. If that's under 20, the lot
-  is listed for regrowing instead, on the date that its test was due, and is marked "too few seeds
-  to test".
-- There's one exception to the first rule, so that earlier tests never delay a lot's regrowing. If
-  its latest tests alone would have it regrown earlier for lack of seeds, it gets that date, and is
-  marked "too few seeds to test, default slope (slow fit)".
+  can't spare a test.
+- A tested lot that can spare a test, but is already due for regrowing, keeps its row, and isn't
+  retested.
+- A tested lot that can't spare one is due for regrowing on the earlier of its regrow date and its
+  test's date, even if it's already due. It has the marks of its regrow date, and "too few seeds to
+  test" if the test's date is strictly the earlier.
+- A lot with no tests that can't spare one is due for regrowing on the first of this month, and is
+  marked "too few seeds to test".
+- A lot is listed if its date, to test or to regrow, is on or before the horizon's last day.
 
 ## What's proved
 These hold of any run that doesn't crash or hang.
@@ -94,7 +105,7 @@ These hold of any run that doesn't crash or hang.
 - If the tests of a lot's latest date all pass, and by themselves would cross earlier, that crossing
   counts instead, unless the two are tied on one day. Otherwise the lot's own does.
 
-**Flags and dates,** without `--retest`
+**Flags and dates,** without `--retest`, for a lot that isn't low
 - A lot is flagged exactly when it has no tests, or a test on its latest date is below the threshold,
   or it crosses in or before the month in which the horizon ends.
 - Its date is the first of the month of its crossing, or of its failed latest test if that's earlier.
@@ -111,6 +122,14 @@ These hold of any run that doesn't crash or hang.
 - No test takes more than a tenth of a lot's seeds.
 - If a lot's latest tests pass, and it would be listed with those alone, it's listed. Its date is no
   later than it would be then, unless it's now due for regrowing where it would have been tested.
+- A lot that can't spare a test stays listed as the horizon gets longer, and keeps its date.
+
+**With `--min-seeds`**
+- A lot is marked "low stock" exactly when it has fewer seeds than that. Every such lot is listed
+  for regrowing, and never for a test.
+- Its date and its other marks are as in "When a lot is low", and `--retest` doesn't change them.
+- If its latest tests pass, it's due no later than it would be with those alone.
+- Any other lot gets the same reminder as without the option, or none in both cases.
 
 **Messages**
 - Each lot to regrow or to test is listed exactly once, in its own curator's message, which is
@@ -133,17 +152,17 @@ These hold of any run that doesn't crash or hang.
 ## What's only tested
 - That the fit is the likeliest line, the conversion of a percentage to probits, and the equation
   for storage. The proofs take their answers as given. They're compared with a published regression
-  and tables, and the mail for 10,000 lots in changing storage, with and without `--retest`, with a
-  separate model's. With storage as absurd as 100 °C at 100% moisture, the fit can be inexact, and
-  its date wrong.
+  and tables, and the mail for 10,000 lots in changing storage, with and without `--retest` and
+  `--min-seeds`, with a separate model's. With storage as absurd as 100 °C at 100% moisture, the fit
+  can be inexact, and its date wrong.
 - That in steady storage, results that only fall are fitted, and those that never fall aren't,
   however many seeds were sown.
 - That a tie between the two crossings goes to the fit, and what counts as a tie.
 - That ordinary lots are within the limits of the crossing's proof.
 - Parsing the files: that no row is skipped or dropped after it's added, which rows are refused,
   that they're named, and that a species gets its own row's values.
-- The wording and layout of a message, its counts of lots, the order of lots with the same date,
-  what a dry run prints, and naming a curator who was missed.
+- The wording and layout of a message, its counts of lots, the order of marks and of lots with the
+  same date, what a dry run prints, and naming a curator who was missed.
 - That valid files and options are accepted, and that the mail library delivers what it's given. TLS
   and the login are only tested against a simulated relay.
 
