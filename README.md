@@ -91,7 +91,9 @@ are for lots that aren't low.
 - A lot is listed if its date, to test or to regrow, is on or before the horizon's last day.
 
 ## What's proved
-These hold of any run that doesn't crash or hang.
+These hold of any run that doesn't crash or hang. One gap applies to all that's said here of a lot
+being listed or marked: it's only tested that a message's text includes each table that has lots,
+and that a row shows no marks but the lot's own.
 
 **The crossing**
 - Every test is counted on its own date, and a date's harshest storage is the one used.
@@ -111,8 +113,8 @@ These hold of any run that doesn't crash or hang.
 - Its date is the first of the month of its crossing, or of its failed latest test if that's earlier.
   With no tests, it's the first of this month. A crossing outside the years 0 to 9999 counts as the
   nearer end of them.
-- If a lot's latest tests pass, and it would be flagged with those alone, it's flagged, and is due
-  no later than it would be then. No lot is due later than its own line's crossing.
+- No lot is due later than its own line's crossing.
+- If a lot's latest tests pass, its earlier ones can't hide it or make its date later.
 
 **With `--retest`**
 - Whether a lot is listed, its date, and the seeds to sow are as in "When a lot is retested".
@@ -120,34 +122,33 @@ These hold of any run that doesn't crash or hang.
 - A lot that's flagged without `--retest` is still listed, and its date is no later. No lot's date
   is later than its regrow date.
 - No test takes more than a tenth of a lot's seeds.
-- If a lot's latest tests pass, and it would be listed with those alone, it's listed. Its date is no
-  later than it would be then, unless it's now due for regrowing where it would have been tested.
+- If a lot's latest tests pass, its earlier ones can't hide it. They can only make its date later
+  by making it due for regrowing instead of for a test.
 - A lot that can't spare a test stays listed as the horizon gets longer, and keeps its date.
 
 **With `--min-seeds`**
 - A lot is marked "low stock" exactly when it has fewer seeds than that. Every such lot is listed
   for regrowing, and never for a test.
 - Its date and its other marks are as in "When a lot is low", and `--retest` doesn't change them.
-- If its latest tests pass, it's due no later than it would be with those alone.
-- Any other lot gets the same reminder as without the option, or none in both cases.
+- If its latest tests pass, its earlier ones can't make its date later.
+- The option changes nothing for a lot that isn't low.
 
 **Messages**
 - Each lot to regrow or to test is listed exactly once, in its own curator's message, which is
   sorted by date.
-- Each table is made from one row for each of the message's lots of its kind, in that order, so no
-  lot is in both. A row has the lot's date, id and remaining seeds, and each mark that applies, such
-  as "default slope (slow fit)". A test's row also has the seeds to sow, and the regrow date if
-  there is one. A regrow date with no mark is that of the lot's own fit.
+- Each of those lots has one row, in that order, in either the table to regrow or the table to test.
+- A row has the lot's date, id and remaining seeds, and each mark that applies. A test's row also
+  has the seeds to sow, and the regrow date if there is one.
+- A regrow date with no mark is that of the lot's own fit.
 
 **A run**
 - A row that can't be parsed or is refused fails its file, and then nothing is sent. Adding a lot or
   a test loses no other, and a test goes to the lot that it names.
-- All the lots that are held once the files are read are planned, or with `--only`, all of that
-  curator's.
-- Unless it's refused, a real run tries each planned message once, addressed to its curator alone,
-  and sends nothing else. It exits with 0 only if the relay accepted every one. A dry run sends
-  nothing.
-- A real run only prints in a way that a closed pipe can't end.
+- Once the files are read, no lot is passed over, except those of other curators with `--only`.
+- Unless it's refused before it starts, a real run tries to send each message once, to its
+  curator alone, and sends nothing else. It exits with 0 only if the relay accepted every one.
+  A dry run sends nothing.
+- Printing "Sent" to a closed pipe, as after `| head`, can't end a real run.
 
 ## What's only tested
 - That the fit is the likeliest line, the conversion of a percentage to probits, and the equation
@@ -161,8 +162,10 @@ These hold of any run that doesn't crash or hang.
 - That ordinary lots are within the limits of the crossing's proof.
 - Parsing the files: that no row is skipped or dropped after it's added, which rows are refused,
   that they're named, and that a species gets its own row's values.
-- The wording and layout of a message, its counts of lots, the order of marks and of lots with the
-  same date, what a dry run prints, and naming a curator who was missed.
+- Parsing the options, and that today's date comes from the clock when `--today` isn't given.
+- The wording and layout of a message, its counts of lots, a row's accession, species and latest
+  test, and the order of marks and of lots with the same date.
+- What a dry run prints, and naming a curator who was missed.
 - That valid files and options are accepted, and that the mail library delivers what it's given. TLS
   and the login are only tested against a simulated relay.
 
