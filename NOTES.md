@@ -1,11 +1,7 @@
 # Notes
 
 ## Open questions about the spec
-1. Should a low lot whose regrow date has passed keep that date? The ticket has every low lot due on
-   the first of this month. But a lot that crossed in 2020-09 would then be due in 2027-01, which
-   breaks rule 1, and moves it down its curator's list. So for now a low lot is due on the earlier
-   of its regrow date and the first of this month. That includes a regrow date that's the month of
-   a failed latest test, since the lot had crossed by then.
+None.
 
 ## Rules that must always hold
 1. A lot's date is the first of a month, and is never later than its fitted crossing.
@@ -33,6 +29,7 @@
 - Tests that show no decline use the species' default slope, and the lot is marked "no decline".
 - A lot with no tests is due in the current month, and is marked "never tested". With `--retest`
   it's due for a test, if it can spare one and isn't low, and otherwise for regrowing.
+- A low lot whose regrow date has passed keeps it, also where that's the month of a failed test.
 - A low lot has the same row with `--retest` as without. So it's never marked "too few seeds to
   test", and doesn't get the date of an overdue test, as it would if it weren't low.
 - Too few tests means tests on fewer than three different dates.
