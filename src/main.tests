@@ -918,3 +918,38 @@ test "--min-seeds is a whole number from 1 to 1,000,000" with scenarios {
     expect result.exit_code == 2 and result.stdout == "" and result.stderr.contains("--min-seeds")
   })
 }
+
+test "--only for each of two curators is refused, and nothing is sent" with scenarios {
+  with_bank(() => {
+    since = checkpoint()
+    expect send("--only ann@bank.example --only bo@bank.example")
+      == refused("regrow: --only was given twice\n")
+    expect since.outgoing_calls("MAIL").is_empty()
+  })
+}
+
+test "no option may be given twice, even with the same value" with scenarios {
+  with_bank(() => {
+    options: [Str] = [
+      "--species species",
+      "--lots lots",
+      "--threshold 85",
+      "--horizon 24",
+      "--retest 10",
+      "--min-seeds 500",
+      "--today 2027-01-07",
+      "--from seeds@bank.example",
+      "--only bo@bank.example",
+      "--no-tls",
+      "--dry-run",
+    ]
+    once = "{options.join(" ")} tests"
+    expect run_command(once).exit_code == 0
+
+    for option in options {
+      refusal = refused("regrow: {option.cut(' ').0} was given twice\n")
+      expect run_command("{once} {option}") == refusal
+      expect run_command("{option.replace(" ", "=")} {once}") == refusal
+    }
+  })
+}
