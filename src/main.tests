@@ -923,7 +923,7 @@ test "--only for each of two curators is refused, and nothing is sent" with scen
   with_bank(() => {
     since = checkpoint()
     expect send("--only ann@bank.example --only bo@bank.example")
-      == refused("regrow: --only was given twice\n")
+      == refused("regrow: --only was given twice (see --help)\n")
     expect since.outgoing_calls("MAIL").is_empty()
   })
 }
@@ -943,11 +943,16 @@ test "no option may be given twice, even with the same value" with scenarios {
       "--no-tls",
       "--dry-run",
     ]
+
+    // An option that's added later has to be added here too.
+    in_help = run_command("--help").stdout.lines().map(line => line.trim().cut(' ').0)
+    expect in_help.filter(word => word.starts_with("--")) == options.map(each => each.cut(' ').0)
+
     once = "{options.join(" ")} tests"
     expect run_command(once).exit_code == 0
 
     for option in options {
-      refusal = refused("regrow: {option.cut(' ').0} was given twice\n")
+      refusal = refused("regrow: {option.cut(' ').0} was given twice (see --help)\n")
       expect run_command("{once} {option}") == refusal
       expect run_command("{option.replace(" ", "=")} {once}") == refusal
     }
