@@ -27,6 +27,8 @@ To send them, name your mail relay and a sender:
 | `--no-tls` | Use a relay that has no TLS. It has to be on this machine. |
 | `SMTP_LOGIN` | `user:password@HOST`, if the relay needs a login. |
 
+No option may be given twice, even with the same value, so `--only` takes a run for each curator.
+
 It exits with 0 if the relay accepted every message. It exits with 1 if it didn't, after trying them
 all and naming the curators who were missed. For a bad option or file it exits with 2, names the bad
 rows and sends nothing. It keeps no state, so every run reminds curators of all that's still due.

@@ -57,6 +57,17 @@ fn announce(line: Str) {
   io.write_stdout("{line}\n") catch e { complain("{line} ({e.unquoted()})") }
 }
 
+// `reject_repeats` only covers the options that take a value. After `--`, every word is a file.
+fn refuse_repeated_flags() {
+  var seen = Set<Text>()
+  for word in Env.args() {
+    if word == "--" { return }
+    if word.starts_with("--") and not seen.add(word) {
+      fail refusal("{word} was given twice (see --help)")
+    }
+  }
+}
+
 fn local_date() -> Date {
   here = zone.local(system.time_zone()) catch e { fail refusal("{e}, so pass --today") }
   here.to_local(Clock.now()).date
@@ -207,6 +218,7 @@ fn run(options: Options) -> u8 {
   // A run that's refused has sent nothing.
   claim if fails { mail.send never called }
 
+  refuse_repeated_flags()
   policy = read_policy(options)
   var bank = read_lots(options, policy.today)
   if options.only is some(curator) { bank = lots_of(bank, curator) }
@@ -228,7 +240,7 @@ fn main() -> u8 {
   claim every run returned code { result == code }
   claim if run failed _ { result == 2 }
 
-  options = cli.read<Options>("regrow") catch e { return cli.report(e) }
+  options = cli.read<Options>("regrow", reject_repeats: true) catch e { return cli.report(e) }
   run(options) catch refused {
     for reason in refused.reasons { complain(reason) }
     2
