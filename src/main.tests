@@ -958,3 +958,33 @@ test "no option may be given twice, even with the same value" with scenarios {
     }
   })
 }
+
+// Replaces the bank by barley that loses 0.02 probits a year at -18 °C and 5%, and by lots of
+// Ann's with these counts of seeds, from L1 on.
+fn write_barley(seeds: [Int], tests: Str, cw: Str = "") {
+  var lots = List<Text>()
+  for at, count in seeds {
+    lots.push("L{at + 1},HV {at + 1},Hordeum vulgare,ann@bank.example,{count}")
+  }
+
+  species_row = "Hordeum vulgare,0.02,-18,5,{cw}\n"
+  write_file("species", "species,default_slope,temperature,moisture,cw\n" + species_row)
+  write_lots(lots.join("\n"), tests)
+}
+
+test "a cw of 0 is refused, and doesn't make damp storage harmless" with scenarios {
+  with_bank(() => {
+    damp = "L1,2024-06-01,100,95,-18,8"
+    write_barley([2400], damp, "6.5")
+    expect preview().stdout.contains("2025-11-01  L1 ")
+
+    since = checkpoint()
+    write_barley([2400], damp, "0")
+    expect preview() == refused("regrow: species: line 2: cw must be 1.0 to 10.0\n")
+    expect send() == preview()
+    expect since.outgoing_calls("MAIL").is_empty()
+
+    write_barley([2400], "L1,2024-06-11,100,90,-18,8", "1")
+    expect preview("--horizon 120").stdout.contains("2032-02-01  L1 ")
+  })
+}
