@@ -103,6 +103,17 @@ test "in either file, a moisture is read as written from 1 up, and is named belo
   }
 }
 
+test "a cw is read as written from 1 to 10, and is named otherwise" (drawn: Hundredths) {
+  hundredths = each(drawn, drawn % 1000, 0, 99, 100, 1000, 1001)
+  cw = F64(hundredths) / 100.0
+  species = "species,default_slope,temperature,moisture,cw\nHordeum vulgare,0.05,-20,5,{cw}\n"
+  if 100 <= hundredths <= 1000 {
+    expect read(species: species)[0].species.cw == cw
+  } else {
+    expect problems(species: species) == "line 2: cw must be 1.0 to 10.0"
+  }
+}
+
 test "a missing column is named once" {
   lots = "lot,accession,species,curator\nL1,A,Zea mays,a@b.test\nL2,A,Zea mays,a@b.test\n"
   expect problems(lots: lots) == "there's no column named seeds_remaining"

@@ -12,3 +12,11 @@ test "warmer or damper storage never slows ageing" (a: Conditions, b: Conditions
   harsher = speed(max(a.temperature, b.temperature), max(a.moisture, b.moisture))
   expect 0.0 < speed(a.temperature, a.moisture) <= harsher * (1.0 + 1e-12)
 }
+
+test "for any species, twice the moisture ages seeds at least twice as fast" (
+  cw: MoistureConstant,
+  temperature: Celsius,
+) {
+  dry = Conditions { temperature, moisture: each(3.0, 5.0, 50.0) }
+  expect Conditions { ..dry, moisture: 2.0 * dry.moisture }.speed(dry, cw) >= 2.0 - 1e-12
+}
