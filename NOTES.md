@@ -14,7 +14,7 @@ None.
 7. A dry run sends nothing, and no run sends a curator two messages.
 8. A lot whose latest tests pass is never due later than it would be if those were its only tests.
 9. A lot whose date comes from the default slope is marked so.
-10. A moisture under 1% never reaches a projection.
+10. A moisture under 1%, or a `cw` under 1, never reaches a projection.
 11. With `--retest`, a lot whose longest gap runs out within the horizon is always listed, to test
     or to regrow.
 12. `--retest` never drops a lot from a curator's message or makes its date later, and no lot is in

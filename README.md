@@ -45,8 +45,9 @@ YYYY-MM-DD, temperatures are in °C, and moisture is the seeds' moisture content
 | One or more files of tests | `lot`, `date`, `sown`, `germinated`, `temperature`, `moisture` |
 
 `default_slope` is the probits that the species loses in a year, at that row's temperature and
-moisture. `cw` is its Ellis-Roberts moisture constant, or 5 if left out. The example's values are
-made up. A test's temperature and moisture are those of the lot's storage since the test before.
+moisture. `cw` is its Ellis-Roberts moisture constant, from 1 to 10, or 5 if it's blank or left out.
+The example's values are made up. A test's temperature and moisture are those of the lot's storage
+since the test before.
 
 ## How a date is found
 - A lot with tests on three or more dates gets a maximum-likelihood probit regression. Time in
@@ -172,4 +173,4 @@ and that a row shows no marks but the lot's own.
   and the login are only tested against a simulated relay.
 
 Each value's range is checked as it's read, and is part of its type, so no projection can be given a
-moisture under 1%. NOTES.md has the finer rules.
+moisture under 1% or a `cw` under 1. NOTES.md has the finer rules.

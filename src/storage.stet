@@ -5,7 +5,10 @@
 // Only ratios of longevity are used, so KE drops out.
 
 pub type Celsius = F64 where -273.15 <= it <= 100.0
-pub type MoistureConstant = F64 where 0.0 <= it <= 10.0  // CW, which depends on the species.
+
+// CW, which depends on the species. An export may write 0 for "unknown", and then moisture would
+// count for nothing.
+pub type MoistureConstant = F64 where 1.0 <= it <= 10.0
 
 // Anything under 1 is taken to be a fraction, which would make the seed seem to last far longer.
 pub type MoisturePercent = F64 where 1.0 <= it <= 100.0, "must be 1.0 to 100.0 (write 5 for 5%)"
