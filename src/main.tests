@@ -212,12 +212,12 @@ fn write_bank(species: Str, default_slope: F64, ids: [Str], tests: Str, moisture
 }
 
 // What a dry run prints for Ann, given the text from her table on.
-fn told_to_ann(count: Str, text: Str) -> CommandResult {
+fn told_to_ann(count: Str, text: Str, by: Str = "2029-01-07") -> CommandResult {
   stdout = """
     To: ann@bank.example
-    Subject: Seed regeneration: {count} due by 2029-01-07
+    Subject: Seed regeneration: {count} due by {by}
 
-    As of 2027-01-07, these lots of yours are due for regrowing by 2029-01-07.
+    As of 2027-01-07, these lots of yours are due for regrowing by {by}.
 
     {text}
     """
@@ -986,5 +986,53 @@ test "a cw of 0 is refused, and doesn't make damp storage harmless" with scenari
 
     write_barley([2400], "L1,2024-06-11,100,90,-18,8", "1")
     expect preview("--horizon 120").stdout.contains("2032-02-01  L1 ")
+  })
+}
+
+test "naming a file of tests twice changes nothing" with scenarios {
+  with_bank(() => {
+    expect preview("tests") == preview()
+
+    text = """
+      Due         Lot  Accession  Species          Seeds left  Latest test       Notes
+      2027-06-01  L1   HV 1       Hordeum vulgare       2,400  1997-01-10 10/10  default slope (too few tests)
+
+      A lot is due from the month in which its germination is projected below 85%.
+      * default slope (too few tests): projected at the species' usual decline.
+      """
+    write_barley([2400], "L1,1997-01-10,10,10,-18,5")
+    expect preview(each("", "tests")) == told_to_ann("1 lot", text)
+  })
+}
+
+test "rows that are alike count as often as in the one file with the most" with scenarios {
+  with_bank(() => {
+    tests = """
+      L1,1997-01-10,10,10,-18,5
+      L1,1997-01-10,10,10,-18,5
+      L2,2012-06-11,25,23,-18,5
+      L3,2006-06-11,100,97,-18,5
+      L3,2016-06-11,100,93,-18,5
+      L3,2026-06-11,100,88,-18,5
+      """
+    more = """
+      L1,1997-01-10,10,10,-18.0,5.0
+      L2,2012-06-11,25,23,-18,5
+      L2,2012-06-11,25,23,-18,5
+      L2,2012-06-11,25,25,-18,5
+      L3,2026-06-11,100,88,-18,5
+      """
+    text = """
+      Due         Lot  Accession  Species          Seeds left  Latest test        Notes
+      2030-02-01  L3   HV 3       Hordeum vulgare       2,400  2026-06-11 88/100
+      2041-04-01  L2   HV 2       Hordeum vulgare       2,400  2012-06-11 23/25   default slope (too few tests)
+      2043-03-01  L1   HV 1       Hordeum vulgare       2,400  1997-01-10 10/10   default slope (too few tests)
+
+      A lot is due from the month in which its germination is projected below 85%.
+      * default slope (too few tests): projected at the species' usual decline.
+      """
+    write_barley([2400, 2400, 2400], tests)
+    write_file("more", tests_header + more)
+    expect preview("more --horizon 240") == told_to_ann("3 lots", text, by: "2047-01-07")
   })
 }
