@@ -177,3 +177,42 @@ test "every row reaches its own lot, or else is named" (drawn: List<(Line, Test)
   named = problems(lots: lots, tests: lines.map(((line, test)) => written(line, test)).join(""))
   expect named.lines().map(problem => "{problem.cut(':').0}") == bad
 }
+
+// Each row after the first differs from it in just one value, and has a second way to write it.
+table Row     | plain: Str                  | respelled: Str {
+  first       | "L1,2020-01-01,100,90,0,2"  | " L1 ,2020-01-01,100,90,-0.0,2.0"
+  lot         | "L2,2020-01-01,100,90,0,2"  | "L2,2020-01-01,100,90,0.0,2"
+  date        | "L1,2020-01-02,100,90,0,2"  | "L1, 2020-01-02,100,90,0,2"
+  sown        | "L1,2020-01-01,99,90,0,2"   | "L1,2020-01-01,099,90,0,2"
+  germinated  | "L1,2020-01-01,100,91,0,2"  | "L1,2020-01-01,100,\"91\",0,2"
+  temperature | "L1,2020-01-01,100,90,-1,2" | "L1,2020-01-01,100,90,-1.00,2"
+  moisture    | "L1,2020-01-01,100,90,0,1"  | "L1,2020-01-01,100,90,0,1e0"
+}
+
+type Export = List<(Row, Bool)>
+
+fn read_exports(exports: [Export]) -> List<Lot> {
+  var inventory = Inventory.new()
+  inventory.read_species(species_file)
+  inventory.read_lots(lots_file + "L2,A2,Hordeum vulgare,bo@bank.test,5\n")
+  for export in exports {
+    rows = export.map(((row, is_plain)) => if is_plain { row.plain } else { row.respelled })
+    inventory.read_tests(tests_header + rows.join("\n"), date("2027-01-07"))
+  }
+
+  inventory.all_lots()
+}
+
+test "however exports overlap, a row counts as often as in the one that has it most" (
+  exports: List<Export>,
+) {
+  bank = read_exports(exports)
+  for row in Row.all {
+    most = exports.map(export => export.count(((each, _)) => each == row)).max() else 0
+    at = if row == :lot { 1 } else { 0 }
+    alike = read_exports([[(row, true)]])[at].tests[0]
+    expect bank[at].tests.count(test => test == alike) == most
+  }
+
+  for again in exports { expect read_exports(exports + [again]) == bank }
+}
