@@ -24,6 +24,7 @@ None.
     never called in for a test.
 15. `--min-seeds` changes nothing for a lot that isn't low.
 16. A longer horizon never changes the date of a lot that can't spare a test.
+17. Naming a file of tests twice changes nothing.
 
 ## Other rules
 - Tests that show no decline use the species' default slope, and the lot is marked "no decline".
@@ -39,7 +40,6 @@ None.
   can still cross before its date.
 - Tests on the same date are pooled for the fit, and the harshest of their conditions counts. If any
   one of them on the latest date is below the threshold, the lot is flagged, and the worst is shown.
-  A row that's given twice, as in overlapping exports, counts as two tests.
 - Rule 8 also limits a lot with too few tests or no decline, which keeps its own mark. That only
   matters where a small test passes but counts as below the threshold, as 3/3 does at 85%, so that
   the default slope is followed back into harsher storage.

@@ -49,6 +49,10 @@ moisture. `cw` is its Ellis-Roberts moisture constant, from 1 to 10, or 5 if it'
 The example's values are made up. A test's temperature and moisture are those of the lot's storage
 since the test before.
 
+Files of tests may overlap. Rows are alike if their six values are equal, so 5 and 5.0 are the same.
+Within one file, alike rows are replicates, and all count. Across files, they count as many times as
+in the one file that has the most of them. So keep a date's replicates in one file.
+
 ## How a date is found
 - A lot with tests on three or more dates gets a maximum-likelihood probit regression. Time in
   warmer or damper storage counts for more, by the Ellis-Roberts viability equation, and the latest

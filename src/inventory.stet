@@ -35,6 +35,20 @@ data TestRow {
   moisture: MoisturePercent,
 }
 
+// What rows that are alike have in common. A float can't be in a key, so these are its bits.
+data RowKey { lot: Text, date: Date, sown: Int, germinated: Int, temperature: u64, moisture: u64 }
+
+fn TestRow.key(self) -> RowKey {
+  RowKey {
+    lot: @lot,
+    date: @date,
+    sown: @sown,
+    germinated: @germinated,
+    temperature: (@temperature + 0.0).bits(),  // The sum turns -0 into 0.
+    moisture: @moisture.bits(),
+  }
+}
+
 SpeciesRow is csv.Csv
 LotRow is csv.Csv
 TestRow is csv.Csv
@@ -86,8 +100,13 @@ fn each_row<Row: csv.Csv + Owned>(text: Str, add: fn(Row) fails BadRow) {
   if not problems.is_empty() { fail BadFile { problems } }
 }
 
-// Species are keyed by `unicode.name_key`, and lots by their ids.
-pub type Inventory { species: Map<Text, Species> = Map(), lots: Map<Text, Lot> = Map() }
+// Species are keyed by `unicode.name_key`, and lots by their ids. `counted` has the number of tests
+// that have been made of each kind of row.
+pub type Inventory {
+  species: Map<Text, Species> = Map(),
+  lots: Map<Text, Lot> = Map(),
+  counted: Map<RowKey, Int> = Map(),
+}
   claim every id, lot in @lots { lot.id == id }
 
 pub fn Inventory.new() -> Inventory { Inventory {} }
@@ -123,7 +142,8 @@ pub fn Inventory.read_tests(edit self, text: Str, today: Date) {
   claim if succeeds { Inventory.add_test never failed }
   claim @lots.size == old @lots.size
 
-  each_row<TestRow>(text, row => @add_test(row, today))
+  var in_file = Map<RowKey, Int>()
+  each_row<TestRow>(text, row => @add_test(row, today, edit in_file))
 }
 
 fn Inventory.add_species(edit self, row: SpeciesRow) {
@@ -181,15 +201,21 @@ spec fn TestRow.describes(self, test: Test) -> Bool {
     and identical(test.conditions, Conditions { temperature: @temperature, moisture: @moisture })
 }
 
-fn Inventory.add_test(edit self, row: TestRow, today: Date) {
-  // The row becomes one more test of its own lot, and nothing else is lost or changed.
+// `in_file` counts the rows of this file so far.
+fn Inventory.add_test(edit self, row: TestRow, today: Date, edit in_file: Map<RowKey, Int>) {
+  // The row becomes one more test of its own lot, unless an earlier file had as many like it.
+  // Nothing else is lost or changed.
   claim if succeeds {
     (old @lots).get(row.lot) is some(was)
       and @lots.get(row.lot) is some(lot)
       and identical(was, Lot { ..lot, tests: was.tests })
-      and lot.tests.last() is some(test)
-      and identical(lot.tests, was.tests + [test])
-      and row.describes(test)
+      and if (old in_file.get(row.key()) else 0) < (old @counted.get(row.key()) else 0) {
+        identical(lot.tests, was.tests)
+      } else {
+        lot.tests.last() is some(test)
+          and identical(lot.tests, was.tests + [test])
+          and row.describes(test)
+      }
   }
 
   claim every id: Text {
@@ -206,6 +232,14 @@ fn Inventory.add_test(edit self, row: TestRow, today: Date) {
     fail BadRow { reason: "the test's date, {row.date}, is in the future" }
   }
 
+  // Rows that are alike are replicates within a file, but are the same tests in another.
+  key = row.key()
+  edit copies = in_file.get_or_insert(key, 0)
+  edit counted = @counted.get_or_insert(key, 0)
+  copies += 1
+  if copies <= counted { return }
+
+  counted += 1
   conditions = Conditions { temperature: row.temperature, moisture: row.moisture }
   lot.tests.push(Test { date: row.date, sown: row.sown, germinated: row.germinated, conditions })
 }

@@ -244,11 +244,15 @@ rng.shuffle(test_rows)
 species_rows = [",".join(map(str, species)) for species in SPECIES]
 write_csv("species", "species,default_slope,temperature,moisture,cw", species_rows)
 write_csv("lots", "lot,accession,species,curator,seeds_remaining", lot_rows)
-write_csv("tests", "lot,date,sown,germinated,temperature,moisture", test_rows)
+
+# The tests are in two exports, which overlap by a decade.
+for name, start, end in [("early", "0000", "2015"), ("late", "2005", "9999")]:
+    rows = [row for row in test_rows if start <= row.split(",")[1] < end]
+    write_csv(name, "lot,date,sown,germinated,temperature,moisture", rows)
 
 with socketserver.TCPServer(("127.0.0.1", 0), Relay) as relay:
     threading.Thread(target=relay.serve_forever, daemon=True).start()
-    arguments = f"--species species --lots lots tests --today {TODAY} --from seeds@bank.example"
+    arguments = f"--species species --lots lots early late --today {TODAY} --from a@bank.example"
     command = [os.environ["PROGRAM"], *arguments.split()]
     settings = {**os.environ, "SMTP": f"127.0.0.1:{relay.server_address[1]}"}
 
