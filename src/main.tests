@@ -1036,3 +1036,36 @@ test "rows that are alike count as often as in the one file with the most" with 
     expect preview("more --horizon 240") == told_to_ann("3 lots", text, by: "2047-01-07")
   })
 }
+
+test "one pass doesn't outweigh a record of failures" with scenarios {
+  with_bank(() => {
+    tests = """
+      L1,2006-06-01,100,70,-18,5
+      L1,2016-06-01,100,70,-18,5
+      L1,2026-06-01,10,9,-18,5
+      L2,2026-06-01,100,70,-18,5
+      L2,2026-06-02,100,72,-18,5
+      L2,2026-06-03,100,68,-18,5
+      L2,2026-06-04,100,88,-18,5
+      L3,2006-06-11,100,70,-18,5
+      L3,2016-06-11,100,84,-18,5
+      L3,2026-06-11,100,89,-18,5
+      L4,2024-06-11,100,90,-18,8
+      """
+    text = """
+      Due         Lot  Accession  Species          Seeds left  Latest test        Notes
+      2026-06-01  L1   HV 1       Hordeum vulgare       2,400  2026-06-01 9/10    poor record
+      2026-06-01  L2   HV 2       Hordeum vulgare       2,400  2026-06-04 88/100  poor record
+      2032-02-01  L4   HV 4       Hordeum vulgare       2,400  2024-06-11 90/100  default slope (too few tests)
+      2035-12-01  L3   HV 3       Hordeum vulgare       2,400  2026-06-11 89/100  default slope (no decline)
+
+      A lot is due from the month in which its germination is projected below 85%.
+      * default slope (too few tests): projected at the species' usual decline.
+      * default slope (no decline): its tests are level or rising.
+      * poor record: its tests together still fall short.
+      """
+    write_barley([2400, 2400, 2400, 2400], tests, cw: "1")
+    expect preview("--horizon 120") == told_to_ann("4 lots", text, by: "2037-01-07")
+    expect preview("--horizon 120 --retest 10") == preview("--horizon 120")
+  })
+}
