@@ -1,5 +1,6 @@
 import ./flagging { Evidence }
 import ./lots { Test }
+import ./probit { Sample }
 import ./samples { barley, cold, date, tested }
 
 fn next_after(latest: Str, regrow_date: Str, longest_gap: GapYears = 10) -> Date? {
@@ -129,4 +130,49 @@ test "a low lot is due this month, unless it crossed in an earlier one" {
 
   // These pool to 92%, which would last for years, but one of them failed.
   expect due_when_low([tested("2026-06-15", 84), tested("2026-06-15", 100)]) == date("2026-06-01")
+}
+
+type Period = Int where 0 <= it <= 6
+type TestSize = Int where 1 <= it <= 200
+type Percent = Int where 60 <= it <= 100
+
+// A test with a result near the threshold, on one of a few dates, so that some are replicates.
+data Draw { period: Period, sown: TestSize, percent: Percent }
+type Draws = List<Draw> where 3 <= it.size <= 10
+
+fn Draw.as_test(self) -> Test {
+  Test {
+    date: date("{2002 + 4 * @period}-06-01"),
+    sown: @sown,
+    germinated: (@sown * @percent).ceil_div(100),
+    conditions: cold,
+  }
+}
+
+// Returns the counts of each date, in order, with the day as the age.
+fn pooled(tests: [Test]) -> List<Sample> {
+  tests.sorted_by(test => test.date).group_by(test => test.date).map((on, replicates) => Sample {
+    age: F64(on.day_number()),
+    germinated: F64(replicates.sum(test => Int(test.germinated))),
+    dead: F64(replicates.sum(test => test.sown - test.germinated)),
+  })
+}
+
+test "a lot whose fitted line is below the threshold on its latest date is listed for regrowing" (
+  draws: Draws,
+  retest: GapYears?,
+) {
+  lot = Lot { ..barley(draws.map(draw => draw.as_test())), seeds_remaining: each(199, 1200) }
+  samples = pooled(lot.tests)
+  if samples.size < 3 { return }
+
+  // This horizon ends on the latest date, so it's the shortest that there can be.
+  latest = lot.tests.map(test => test.date).max() else panic("there's a test")
+  level = probit.fit(samples).level_at(F64(latest.day_number()))
+  for threshold in 60..100 {
+    if level < probit.of_share(F64(threshold) / 100.0) - 1e-6 {
+      policy = Policy { today: latest, horizon_end: latest, threshold, retest }
+      expect remind(lot, policy) is some(reminder) and reminder.task is :regrow
+    }
+  }
 }
