@@ -25,15 +25,19 @@ None.
 15. `--min-seeds` changes nothing for a lot that isn't low.
 16. A longer horizon never changes the date of a lot that can't spare a test.
 17. Naming a file of tests twice changes nothing.
+18. A lot whose fitted line is below the threshold on its latest date is always listed for
+    regrowing.
 
 ## Other rules
-- Tests that show no decline use the species' default slope, and the lot is marked "no decline".
+- Tests that show no decline use the species' default slope, and the lot is marked "no decline",
+  unless a poor record makes its month earlier.
 - A lot with no tests is due in the current month, and is marked "never tested". With `--retest`
   it's due for a test, if it can spare one and isn't low, and otherwise for regrowing.
 - A low lot whose regrow date has passed keeps it, also where that's the month of a failed test.
 - A low lot has the same row with `--retest` as without. So it's never marked "too few seeds to
   test", and doesn't get the date of an overdue test, as it would if it weren't low.
-- Too few tests means tests on fewer than three different dates.
+- Too few tests means tests on fewer than three different dates. Such a lot has no fitted line, and
+  so no poor record.
 - Temperature and moisture scale the decline by the Ellis-Roberts viability equation. A test's row
   gives the conditions since the test before it.
 - A date makes no allowance for sampling error, so a lot that declines faster than its tests suggest
@@ -50,11 +54,13 @@ None.
   marked "slow fit" though its month is the same. Two on the same day and within three minutes are a
   tie, since the fit is no more exact than that.
 - A row and a message's explanations give marks in the same order: "low stock", "below threshold",
-  "never tested", "too few seeds to test", and then the default slope's, with "slow fit" last.
+  "never tested", "too few seeds to test", the default slope's, with "slow fit" last of those, and
+  then "poor record".
 - A message with nothing to retest has no line on when a test is due, even if one of its lots has
   too few seeds to test.
 - The lines that report a message as sent or missed count the lots of both tables.
-- A test exactly at the threshold isn't below it.
+- A test exactly at the threshold isn't below it. Nor is a fitted line that's within a ten-millionth
+  of a probit of it, since the fit is no more exact than that.
 - Where 0% or 100% results leave no best line, as in 100%, 100%, 90%, they all move toward the
   middle by the same share: half a seed of the most that were sown on one date, or of two if that's
   more. One that starts a default slope moves by half a seed of its own.

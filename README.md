@@ -67,6 +67,9 @@ in the one file that has the most of them. So keep a date's replicates in one fi
 - The date is the first of the month of the crossing. It may be in the past.
 - A lot whose latest test is below the threshold is always flagged, and is due no later than that
   test's month. A lot with no tests is due now.
+- If a lot's latest tests pass and its tests show no decline, but its fitted line is below the
+  threshold on its latest date, it's due no later than that date's month. Where that makes the month
+  earlier, "poor record" takes the place of the default slope's mark.
 
 A wrong row of storage can still delay a date as far as the default slope allows, and the latest row
 is taken on trust.

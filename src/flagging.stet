@@ -156,7 +156,8 @@ fn forecast(lot: Lot, threshold: Threshold) -> Projection {
 
   limit = project(alone, threshold).crossing
   if is_earlier(limit, own.crossing) {
-    Projection { crossing: limit, basis: if own.basis == :fitted { :slow_fit } else { own.basis } }
+    basis = if own.basis == :fitted { :slow_fit } else { own.basis }
+    Projection { ..own, crossing: limit, basis }
   } else {
     own
   }
@@ -279,6 +280,11 @@ pub fn flag(lot: Lot, policy: Policy) -> Reminder? {
     if test.date == latest.date { not is_below(test, policy.threshold) }
   } by {
     better_test_passes(test, latest, policy.threshold)
+  }
+
+  // A line that falls has crossed by now if it's below, so this only moves a lot with no decline.
+  if projection.is_fit_below and latest.date.with_day(1) < due {
+    return Reminder { lot, due: latest.date.with_day(1), evidence: :tested(latest, :poor_record) }
   }
 
   if due > policy.horizon_end { return none }

@@ -109,3 +109,37 @@ test "no history makes a lot that passes due later than its latest tests alone w
   limit = flag(alone, policy) else panic("it's flagged")
   expect reminder.due <= limit.due
 }
+
+fn outcome(take tests: List<Test>, threshold: Threshold = 85) -> (Date, Basis) {
+  policy = Policy { today: date("2027-01-07"), horizon_end: date("9999-12-31"), threshold }
+  reminder = flag(barley(tests), policy) else panic("this horizon takes in every lot")
+  :tested(_, basis) = reminder.evidence else panic("the lot has tests")
+  (reminder.due, basis)
+}
+
+// 85/100 is the crossing itself, and 851/1000 is 31 days of the default slope above it.
+test "a poor record is only marked where it makes the month earlier" {
+  failures: List<Test> = [tested("2006-06-15", 60), tested("2016-06-15", 60)]
+  exact = tested("2026-06-15", 85)
+  expect outcome(failures + [exact]) == (date("2026-06-01"), Basis.no_decline)
+
+  larger = failures.map(test => Test { ..test, sown: 1000, germinated: 600 })
+  above = Test { ..exact, sown: 1000, germinated: 851 }
+  expect outcome(larger + [above]) == (date("2026-06-01"), Basis.poor_record)
+
+  failed = [tested("2026-06-15", 84), tested("2026-06-15", 90)]
+  expect outcome(failures + failed) == (date("2026-06-01"), Basis.no_decline)
+}
+
+// These results have a level line, at the threshold or a third of a point below it.
+test "a fitted line exactly at the threshold isn't below it" {
+  threshold = each(5..98)
+  ends: List<Test> = [tested("2018-06-15", threshold + 2), tested("2026-06-15", threshold + 2)]
+  expect outcome(ends + [tested("2022-06-15", threshold - 4)], threshold).1 == :no_decline
+  expect outcome(ends + [tested("2022-06-15", threshold - 5)], threshold).1 == :poor_record
+}
+
+test "two dates have no fitted line, and so no poor record" {
+  failed = Test { ..tested("2026-01-15", 60), sown: 1000, germinated: 600 }
+  expect outcome([failed, tested("2026-06-15", 98)]).1 == :too_few_tests
+}

@@ -19,6 +19,7 @@ table Note        | label: Str                      | meaning: Str {
   too_few_tests   | "default slope (too few tests)" | "projected at the species' usual decline."
   no_decline      | "default slope (no decline)"    | "its tests are level or rising."
   slow_fit        | "default slope (slow fit)"      | "its own tests would give it longer."
+  poor_record     | "poor record"                   | "its tests together still fall short."
 }
 
 fn notes(reminder: Reminder, policy: Policy) -> List<Note> {
@@ -35,6 +36,7 @@ fn notes(reminder: Reminder, policy: Policy) -> List<Note> {
     :too_few_tests => found.push(:too_few_tests)
     :no_decline => found.push(:no_decline)
     :slow_fit => found.push(:slow_fit)
+    :poor_record => found.push(:poor_record)
   }
 
   found

@@ -16,11 +16,16 @@ const days_per_year = 365.25
 // A line that falls by fewer probits than this over all of its tests is level but for rounding.
 const min_decline = 1e-6
 
-// Where the slope came from. All but `fitted` mean the species' default.
-pub type Basis = fitted | too_few_tests | no_decline | slow_fit
+// A fit is found by a search, which can miss a level by a few hundred-millionths of a probit. So a
+// line that's no further below the threshold than this is taken to be exactly at it.
+const tie_probits = 1e-7
 
-// `crossing` is in days since 1970, and may lie outside the calendar.
-pub data Projection { crossing: F64, basis: Basis }
+// Where a date came from. The three in the middle mean the species' default slope.
+pub type Basis = fitted | too_few_tests | no_decline | slow_fit | poor_record
+
+// `crossing` is in days since 1970, and may lie outside the calendar. `is_fit_below` says that the
+// lot has a fit, falling or not, and that it's below the threshold on the latest date.
+pub data Projection { crossing: F64, basis: Basis, is_fit_below: Bool }
 
 // The tests of one date, pooled. `speed` is the age gained on each day since the date before.
 data Observation { day: F64, speed: F64, sample: Sample }
@@ -240,8 +245,9 @@ fn crossing_day(history: [Observation], line: Line, level: F64) -> F64 {
   day_at_age(history, line.age_at(level))
 }
 
-// A lot's line, and the history by whose ages it's drawn.
-data Decline { history: List<Observation>, line: Line, basis: Basis }
+// A lot's line, and the history by whose ages it's drawn. `fitted_level` is where the fit is on the
+// latest date, even if that isn't the line, or none if there are too few tests for one.
+data Decline { history: List<Observation>, line: Line, basis: Basis, fitted_level: F64? = none }
 
 // Returns the line that falls from the latest tests at the species' default slope.
 fn default_decline(pooled: [Observation], species: Species, basis: Basis) -> Decline {
@@ -281,30 +287,37 @@ fn decline(pooled: [Observation], species: Species) -> Decline {
   history = aged_from(pooled, first_loss(pooled))
   samples = history.map(each => each.sample)
   line = probit.fit(samples)
-  if -line.slope * (samples[samples.size - 1].age - samples[0].age) >= min_decline {
-    return Decline { history, line, basis: :fitted }
+  latest_age = samples[samples.size - 1].age
+  fitted_level = line.level_at(latest_age)
+  if -line.slope * (latest_age - samples[0].age) >= min_decline {
+    return Decline { history, line, basis: :fitted, fitted_level }
   }
 
-  default_decline(pooled, species, :no_decline)
+  Decline { ..default_decline(pooled, species, :no_decline), fitted_level }
 }
 
 // Follows the lot's own line, however slowly it falls. `flagging.forecast` puts a limit on that.
 pub fn project(lot: Lot, threshold: Threshold) -> Projection {
   require not lot.tests.is_empty()
 
-  claim result.basis != :slow_fit
+  claim result.basis is :fitted | :too_few_tests | :no_decline
   claim (result.basis == :too_few_tests) == not has_three_dates(lot.tests)
 
   // The crossing is where the lot's line meets the threshold. `decline` says which line that is.
   claim {
-    Decline { history, line, basis } = decline(pool_by_date(lot.tests, lot.species), lot.species)
+    Decline { history, line, basis, .. } =
+      decline(pool_by_date(lot.tests, lot.species), lot.species)
     level = probit.of_share(F64(threshold) / 100.0)
     result.basis == basis
       and (not is_in_range(history, line, level)
         or crosses_on(result.crossing, history, line, level))
   }
 
-  Decline { history, line, basis } = decline(pool_by_date(lot.tests, lot.species), lot.species)
+  own = decline(pool_by_date(lot.tests, lot.species), lot.species)
   level = probit.of_share(F64(threshold) / 100.0)
-  Projection { crossing: crossing_day(history, line, level), basis }
+  Projection {
+    crossing: crossing_day(own.history, own.line, level),
+    basis: own.basis,
+    is_fit_below: own.fitted_level is some(fitted) and fitted < level - tie_probits,
+  }
 }

@@ -230,7 +230,7 @@ test "the crossing's proof covers any line that's neither all but flat nor absur
   species: Species,
   threshold: Threshold,
 ) {
-  Decline { history, line, basis } = decline(pool_by_date([first] + rest, species), species)
+  Decline { history, line, basis, .. } = decline(pool_by_date([first] + rest, species), species)
   level = probit.of_share(F64(threshold) / 100.0)
   is_steep = basis == :fitted
     and (-line.slope * (history[history.size - 1].sample.age - history[0].sample.age) > 1000.0

@@ -76,7 +76,8 @@ def regress(points):
 
 
 def project(species, tests):
-    """Returns the crossing, in days after the latest test, and the lot's mark."""
+    """Returns the crossing, in days after the latest test, the lot's mark, and whether it has a fit
+    that shows no decline but is below the threshold on that day."""
     dates = sorted({test.on for test in tests})
     groups = [[test for test in tests if test.on == on] for on in dates]
     speeds = [max(speed(species, *test[3:]) for test in group) for group in groups]
@@ -95,7 +96,7 @@ def project(species, tests):
     _, sown, germinated = points[-1]
     level = normal.inv_cdf(max(0.5, min(germinated, sown - 0.5)) / sown)
     slope = -species.default_slope
-    mark = "default slope (too few tests)"
+    mark, is_poor = "default slope (too few tests)", False
     if len(dates) >= 3:
         edge = 0.5 / max(n for _, n, _ in points)
         moved_in = [(x, n, n * max(edge, min(k / n, 1 - edge))) for x, n, k in points]
@@ -106,6 +107,8 @@ def project(species, tests):
         mark = "default slope (no decline)"
         if fit[1] * points[0][0] >= 1e-6:
             (level, slope), mark = fit, ""
+        else:
+            is_poor = fit[0] < normal.inv_cdf(THRESHOLD) - 1e-7
 
     # Search for the crossing, to within a second, where the program solves for it.
     above, below = -(2**22), 2**22
@@ -115,7 +118,19 @@ def project(species, tests):
             above = day
         else:
             below = day
-    return above, mark
+    return above, mark, is_poor
+
+
+def month_of(start, days):
+    """Returns the first of the month that's this many days after a date."""
+    day = start.toordinal() + math.floor(days)
+    if day > date.max.toordinal():
+        return "9999-12-01"
+
+    # Python has no year 0, but the calendar repeats every 400 years.
+    if day < 1:
+        return f"0000-{date.fromordinal(max(day, -365) + 146_097).month:02}-01"
+    return date.fromordinal(day).replace(day=1).isoformat()
 
 
 @cache
@@ -124,20 +139,15 @@ def regrowing(species, tests):
     if not tests:
         return TODAY.replace(day=1).isoformat(), "never tested"
     latest = tests[-1].on
-    days, mark = project(species, tests)
+    days, mark, is_poor = project(species, tests)
     latest_tests = [test for test in tests if test.on == latest]
     if any(test.germinated / test.sown < THRESHOLD for test in latest_tests):
-        days, mark = min(days, 0), ", ".join(filter(None, ["below threshold", mark]))
-    elif (default_days := project(species, latest_tests)[0]) < days:
+        return month_of(latest, min(days, 0)), ", ".join(filter(None, ["below threshold", mark]))
+    if (default_days := project(species, latest_tests)[0]) < days:
         days, mark = default_days, mark or "default slope (slow fit)"
-    day = latest.toordinal() + math.floor(days)
-    if day > date.max.toordinal():
-        return "9999-12-01", mark
-
-    # Python has no year 0, but the calendar repeats every 400 years.
-    if day < 1:
-        return f"0000-{date.fromordinal(max(day, -365) + 146_097).month:02}-01", mark
-    return date.fromordinal(day).replace(day=1).isoformat(), mark
+    if is_poor and month_of(latest, 0) < month_of(latest, days):
+        days, mark = 0, "poor record"
+    return month_of(latest, days), mark
 
 
 def reminder(species, tests):
