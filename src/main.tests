@@ -1069,3 +1069,115 @@ test "one pass doesn't outweigh a record of failures" with scenarios {
     expect preview("--horizon 120 --retest 10") == preview("--horizon 120")
   })
 }
+
+test "a low early result doesn't hide a steep decline" with scenarios {
+  with_bank(() => {
+    tests = """
+      L1,2005-06-01,100,70,-18,5
+      L1,2015-06-01,100,99,-18,5
+      L1,2020-06-01,100,96,-18,5
+      L1,2025-06-01,100,89,-18,5
+      L2,2015-06-01,100,99,-18,5
+      L2,2020-06-01,100,96,-18,5
+      L2,2025-06-01,100,89,-18,5
+      L3,2005-06-11,100,70,-18,5
+      L3,2015-06-11,100,95,-18,5
+      L3,2020-06-11,100,99,-18,5
+      L3,2025-06-11,100,89,-18,5
+      L4,2005-06-11,100,70,-18,5
+      L4,2015-06-11,100,99,-18,5
+      L4,2020-06-11,100,96,-18,5
+      L4,2025-06-11,100,80,-18,5
+      L5,1995-06-11,100,70,-18,5
+      L5,2005-06-11,100,90,-18,5
+      L5,2015-06-11,100,89,-18,5
+      L5,2025-06-11,100,89,-18,5
+      """
+    text = """
+      Due         Lot  Accession  Species          Seeds left  Latest test        Notes
+      2015-09-01  L4   HV 4       Hordeum vulgare       2,400  2025-06-11 80/100  below threshold, default slope (no decline)
+      2027-02-01  L1   HV 1       Hordeum vulgare       2,400  2025-06-01 89/100  since best test
+      2027-02-01  L2   HV 2       Hordeum vulgare       2,400  2025-06-01 89/100
+      2034-12-01  L3   HV 3       Hordeum vulgare       2,400  2025-06-11 89/100  default slope (no decline)
+      2034-12-01  L5   HV 5       Hordeum vulgare       2,400  2025-06-11 89/100  default slope (no decline)
+
+      A lot is due from the month in which its germination is projected below 85%.
+      * below threshold: the latest test fell short.
+      * default slope (no decline): its tests are level or rising.
+      * since best test: its earlier tests are left out.
+      """
+    write_barley([2400, 2400, 2400, 2400, 2400], tests)
+    expect preview("--horizon 120") == told_to_ann("5 lots", text, by: "2037-01-07")
+  })
+}
+
+test "a lot's next test follows the date that it has since its best" with scenarios {
+  with_bank(() => {
+    tests = """
+      L1,2000-06-11,100,72,-18,5
+      L1,2008-06-11,100,98,-18,5
+      L1,2016-06-11,100,98,-18,5
+      L1,2024-06-11,100,92,-18,5
+      L2,2002-06-11,50,50,-18,5
+      L2,2002-06-11,50,30,-18,5
+      L2,2012-06-11,100,99,-18,5
+      L2,2018-06-11,100,97,-18,5
+      L2,2024-06-11,100,93,-18,5
+      L3,2005-06-01,100,70,-18,5
+      L3,2015-06-01,100,99,-18,5
+      L3,2020-06-01,100,96,-18,5
+      L3,2025-06-01,100,89,-18,5
+      """
+    text = """
+      To: ann@bank.example
+      Subject: Seed regeneration: 1 lot due and 2 lots to retest by 2029-01-07
+
+      As of 2027-01-07, these lots of yours are due for regrowing by 2029-01-07.
+
+      Due         Lot  Accession  Species          Seeds left  Latest test        Notes
+      2027-02-01  L3   HV 3       Hordeum vulgare       2,400  2025-06-01 89/100  since best test
+
+      As of 2027-01-07, these lots of yours are due for a germination test by 2029-01-07.
+
+      Test due    Lot  Accession  Species          Seeds left  Sow  Latest test        Regrow      Notes
+      2026-06-01  L2   HV 2       Hordeum vulgare       2,400  100  2024-06-11 93/100  2030-08-01  since best test
+      2027-06-01  L1   HV 1       Hordeum vulgare       2,400  100  2024-06-11 92/100  2033-07-01  since best test
+
+      A lot is due from the month in which its germination is projected below 85%.
+      A test is due a third of the way to that month, but 12 to 120 months after the latest.
+      * since best test: its earlier tests are left out.
+      """
+    write_barley([2400, 2400, 2400], tests)
+    expect preview("--retest 10") == printed(text)
+  })
+}
+
+test "a low lot has the marks for a poor record and for its best test" with scenarios {
+  with_bank(() => {
+    tests = """
+      L1,2002-03-11,200,195,-18,5
+      L1,2012-03-12,200,189,-18,5
+      L1,2022-03-14,200,177,-18,5
+      L2,2005-06-01,100,70,-18,5
+      L2,2015-06-01,100,99,-18,5
+      L2,2020-06-01,100,96,-18,5
+      L2,2025-06-01,100,89,-18,5
+      L3,2006-06-01,100,70,-18,5
+      L3,2016-06-01,100,70,-18,5
+      L3,2026-06-01,10,9,-18,5
+      """
+    text = """
+      Due         Lot  Accession  Species          Seeds left  Latest test         Notes
+      2026-06-01  L3   HV 3       Hordeum vulgare         900  2026-06-01 9/10     low stock, poor record
+      2026-07-01  L1   HV 1       Hordeum vulgare       1,200  2022-03-14 177/200  low stock
+      2027-01-01  L2   HV 2       Hordeum vulgare         900  2025-06-01 89/100   low stock, since best test
+
+      A lot is due from the month in which its germination is projected below 85%.
+      * low stock: its seed count is under 1,500.
+      * poor record: its tests together still fall short.
+      * since best test: its earlier tests are left out.
+      """
+    write_barley([1200, 900, 900], tests)
+    expect preview("--min-seeds 1500") == told_to_ann("3 lots", text)
+  })
+}
