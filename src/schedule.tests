@@ -2,6 +2,7 @@ import ./flagging { Evidence }
 import ./lots { Test }
 import ./probit { Sample }
 import ./samples { barley, cold, date, tested }
+import ./storage { Conditions }
 
 fn next_after(latest: Str, regrow_date: Str, longest_gap: GapYears = 10) -> Date? {
   next_test_date(date(latest), date(regrow_date), longest_gap)
@@ -174,5 +175,45 @@ test "a lot whose fitted line is below the threshold on its latest date is liste
       policy = Policy { today: latest, horizon_end: latest, threshold, retest }
       expect remind(lot, policy) is some(reminder) and reminder.task is :regrow
     }
+  }
+}
+
+type Moisture = Int where 4 <= it <= 7
+
+fn share_of(sample: Sample) -> F64 { sample.germinated / (sample.germinated + sample.dead) }
+
+test "tests from before its best date never keep a lot that passes from being listed" (
+  draws: List<(Draw, Moisture)>,
+  retest: GapYears?,
+) {
+  var tests = List<Test>()
+  for (draw, moisture) in draws {
+    tests.push(Test {
+      ..draw.as_test(),
+      conditions: Conditions { ..cold, moisture: F64(moisture) },
+    })
+  }
+
+  samples = pooled(tests)
+  highest = samples.map(share_of).max() else return
+  from_best = samples[(samples.find_where(sample => share_of(sample) == highest) else 0)..]
+  lot = Lot { ..barley(tests), seeds_remaining: each(199, 1200) }
+  since = Lot {
+    ..lot,
+    tests: tests.filter(test => F64(test.date.day_number()) >= from_best[0].age),
+  }
+
+  today = tests.map(test => test.date).max() else panic("there's a test")
+  for threshold in 60..100 by 5 {
+    if tests.any(test => test.date == today and 100 * test.germinated < threshold * test.sown) {
+      return
+    }
+
+    // The horizon ends just as the lot would be listed without its earlier tests.
+    policy = Policy { today, horizon_end: today, threshold, retest }
+    limit = eventual_regrowing(since, policy).due
+    expect flag(lot, Policy { ..policy, horizon_end: max(today, limit) }) is not none
+    if remind(since, policy) is not none { expect remind(lot, policy) is not none }
+    if from_best.size >= 3 { expect eventual_regrowing(lot, policy).due <= limit }
   }
 }
