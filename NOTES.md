@@ -27,6 +27,7 @@ None.
 17. Naming a file of tests twice changes nothing.
 18. A lot whose fitted line is below the threshold on its latest date is always listed for
     regrowing.
+19. If a lot's latest tests pass, tests from before its best date never keep it from being listed.
 
 ## Other rules
 - Tests that show no decline use the species' default slope, and the lot is marked "no decline",
@@ -54,8 +55,8 @@ None.
   marked "slow fit" though its month is the same. Two on the same day and within three minutes are a
   tie, since the fit is no more exact than that.
 - A row and a message's explanations give marks in the same order: "low stock", "below threshold",
-  "never tested", "too few seeds to test", the default slope's, with "slow fit" last of those, and
-  then "poor record".
+  "never tested", "too few seeds to test", the default slope's, with "slow fit" last of those,
+  "poor record" and "since best test".
 - A message with nothing to retest has no line on when a test is due, even if one of its lots has
   too few seeds to test.
 - The lines that report a message as sent or missed count the lots of both tables.

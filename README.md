@@ -70,6 +70,10 @@ in the one file that has the most of them. So keep a date's replicates in one fi
 - If a lot's latest tests pass and its tests show no decline, but its fitted line is below the
   threshold on its latest date, it's due no later than that date's month. Where that makes the month
   earlier, "poor record" takes the place of the default slope's mark.
+- A lot's best date is the one with the highest share germinated, pooled over that date, and the
+  earliest on a tie. If its latest tests pass, and it has three or more dates from its best on, it's
+  projected again, by all the rules above, as if those were its only tests. If that gives an earlier
+  month, that's its date, with the marks of that projection and then "since best test".
 
 A wrong row of storage can still delay a date as far as the default slope allows, and the latest row
 is taken on trust.

@@ -2,6 +2,7 @@
 part proofs/flagging
 
 import time { Date, DayNumber }
+import ./best_date { since_best }
 import ./lots { Lot, Test, Threshold }
 import ./projection { Basis, Projection, project }
 
@@ -18,7 +19,10 @@ pub data Policy {
   min_seeds: MinSeeds? = none,
 }
 
-pub type Evidence = never_tested | tested(latest: Test, basis: Basis)
+// The tests that a date was projected from.
+pub type Span = all_tests | since_best
+
+pub type Evidence = never_tested | tested(latest: Test, basis: Basis, span: Span)
 
 // What a curator is asked to do. A lot with no tests has no `regrow_date`.
 pub type Task =
@@ -181,6 +185,54 @@ pub spec fn is_by_month_of(crossing: F64, date: Date) -> Bool {
   day_after_month(date) > last_day or crossing.floor() < F64(day_after_month(date))
 }
 
+// A tested lot's month for regrowing, whatever the horizon.
+pub data Outlook { due: Date, latest: Test, basis: Basis }
+
+// Returns the month that all of the lot's tests give it.
+pub fn outlook(lot: Lot, threshold: Threshold) -> Outlook {
+  require not lot.tests.is_empty()
+
+  latest = latest_test(lot.tests) else panic("the lot has a test")
+  projection = forecast(lot, threshold)
+  due = month_of(day_of(projection.crossing))
+  tested = latest.date.with_day(1)
+
+  // The lot had crossed by the day of that test, even if the line crosses later.
+  if is_below(latest, threshold) {
+    return Outlook { due: min(due, tested), latest, basis: projection.basis }
+  }
+
+  // The worst test of the latest date passed, so all of them did.
+  prove every test in lot.tests {
+    if test.date == latest.date { not is_below(test, threshold) }
+  } by {
+    better_test_passes(test, latest, threshold)
+  }
+
+  // A line that falls has crossed by then if it's below, so this only moves a lot with no decline.
+  if projection.is_fit_below and tested < due {
+    return Outlook { due: tested, latest, basis: :poor_record }
+  }
+
+  Outlook { due, latest, basis: projection.basis }
+}
+
+// Returns the lot's own outlook, or that of its tests since the best, if that's earlier.
+fn earlier_outlook(lot: Lot, threshold: Threshold) -> (Outlook, Span) {
+  require not lot.tests.is_empty()
+
+  own = outlook(lot, threshold)
+  if is_below(own.latest, threshold) { return (own, :all_tests) }
+
+  // Most lots are at their best when they're first tested, and needn't be fitted twice.
+  recent = since_best(lot)
+  if recent.tests.size == lot.tests.size { return (own, :all_tests) }
+
+  again = outlook(recent, threshold)
+  if again.basis != :too_few_tests and again.due < own.due { return (again, :since_best) }
+  (own, :all_tests)
+}
+
 // Whether the lot has to be flagged. Since dates are rounded down to the month, that includes a lot
 // that crosses just after the horizon, in the same month.
 pub spec fn is_due(lot: Lot, policy: Policy) -> Bool {
@@ -210,7 +262,7 @@ pub fn flag(lot: Lot, policy: Policy) -> Reminder? {
   claim if result is some(reminder) and not lot.tests.is_empty() {
     projection = forecast(lot, policy.threshold)
     (projection.crossing < F64(first_day) or F64(reminder.due.day_number()) <= projection.crossing)
-      and reminder.evidence is :tested(_, basis)
+      and reminder.evidence is :tested(_, basis, _)
       and basis == projection.basis
   }
 
@@ -244,7 +296,7 @@ pub fn flag(lot: Lot, policy: Policy) -> Reminder? {
   }
 
   // The test that's shown is a latest one, and is a failed one if there is any.
-  claim if result is some(reminder) and reminder.evidence is :tested(shown, _) {
+  claim if result is some(reminder) and reminder.evidence is :tested(shown, _, _) {
     lot.tests.has(shown)
       and is_latest(shown, lot)
       and is_below(shown, policy.threshold) == has_failed_latest_test(lot, policy.threshold)
@@ -263,32 +315,16 @@ pub fn flag(lot: Lot, policy: Policy) -> Reminder? {
       or has_failed_latest_test(lot, policy.threshold)
   }
 
-  latest = latest_test(lot.tests)
-    else return Reminder { lot, due: policy.today.with_day(1), evidence: :never_tested }
-  projection = forecast(lot, policy.threshold)
-  day = day_of(projection.crossing)
-  due = month_of(day)
-  evidence = Evidence.tested(latest, projection.basis)
-
-  // The lot had crossed by the day of that test, even if the line crosses later.
-  if is_below(latest, policy.threshold) {
-    return Reminder { lot, due: min(due, latest.date.with_day(1)), evidence }
+  if lot.tests.is_empty() {
+    return Reminder { lot, due: policy.today.with_day(1), evidence: :never_tested }
   }
 
-  // The worst test of the latest date passed, so all of them did.
-  prove every test in lot.tests {
-    if test.date == latest.date { not is_below(test, policy.threshold) }
-  } by {
-    better_test_passes(test, latest, policy.threshold)
+  (counted, span) = earlier_outlook(lot, policy.threshold)
+  if counted.due > policy.horizon_end and not is_below(counted.latest, policy.threshold) {
+    return none
   }
 
-  // A line that falls has crossed by now if it's below, so this only moves a lot with no decline.
-  if projection.is_fit_below and latest.date.with_day(1) < due {
-    return Reminder { lot, due: latest.date.with_day(1), evidence: :tested(latest, :poor_record) }
-  }
-
-  if due > policy.horizon_end { return none }
-  Reminder { lot, due, evidence }
+  Reminder { lot, due: counted.due, evidence: :tested(counted.latest, counted.basis, span) }
 }
 
 // Whatever a lot's earlier rows say, they can't put off its reminder or hide it.

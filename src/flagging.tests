@@ -113,7 +113,7 @@ test "no history makes a lot that passes due later than its latest tests alone w
 fn outcome(take tests: List<Test>, threshold: Threshold = 85) -> (Date, Basis) {
   policy = Policy { today: date("2027-01-07"), horizon_end: date("9999-12-31"), threshold }
   reminder = flag(barley(tests), policy) else panic("this horizon takes in every lot")
-  :tested(_, basis) = reminder.evidence else panic("the lot has tests")
+  :tested(_, basis, _) = reminder.evidence else panic("the lot has tests")
   (reminder.due, basis)
 }
 
@@ -142,4 +142,13 @@ test "a fitted line exactly at the threshold isn't below it" {
 test "two dates have no fitted line, and so no poor record" {
   failed = Test { ..tested("2026-01-15", 60), sown: 1000, germinated: 600 }
   expect outcome([failed, tested("2026-06-15", 98)]).1 == :too_few_tests
+}
+
+// 3/3 counts as below the threshold, so its default slope is followed back into drier storage.
+test "two dates from the best on aren't projected again, even if that would be earlier" {
+  dry = Conditions { ..cold, moisture: 4.0 }
+  latest = Test { date: date("2025-03-10"), sown: 3, germinated: 3, conditions: cold }
+  recent: List<Test> = [tested("2025-01-10", 100, dry), latest]
+  expect outcome(recent).0 < date("2023-10-01")
+  expect outcome([tested("2025-01-09", 60)] + recent).0 == date("2023-10-01")
 }

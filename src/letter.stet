@@ -20,17 +20,22 @@ table Note        | label: Str                      | meaning: Str {
   no_decline      | "default slope (no decline)"    | "its tests are level or rising."
   slow_fit        | "default slope (slow fit)"      | "its own tests would give it longer."
   poor_record     | "poor record"                   | "its tests together still fall short."
+  since_best      | "since best test"               | "its earlier tests are left out."
 }
 
 fn notes(reminder: Reminder, policy: Policy) -> List<Note> {
   var found: List<Note> = match reminder.evidence {
     :never_tested => [:never_tested]
-    :tested(latest, _) => if is_below(latest, policy.threshold) { [:below_threshold] } else { [] }
+    :tested(latest, _, _) => if is_below(latest, policy.threshold) {
+      [:below_threshold]
+    } else {
+      []
+    }
   }
 
   if reminder.task is :regrow_for_low_stock { found.insert(0, :low_stock) }
   if reminder.task is :regrow_instead_of_test { found.push(:too_few_seeds) }
-  :tested(_, basis) = reminder.evidence else return found
+  :tested(_, basis, span) = reminder.evidence else return found
   match basis {
     :fitted => {}
     :too_few_tests => found.push(:too_few_tests)
@@ -39,6 +44,7 @@ fn notes(reminder: Reminder, policy: Policy) -> List<Note> {
     :poor_record => found.push(:poor_record)
   }
 
+  if span == :since_best { found.push(:since_best) }
   found
 }
 
@@ -92,7 +98,7 @@ fn row(reminder: Reminder, policy: Policy) -> List<Text> {
   lot = reminder.lot
   latest_test = match reminder.evidence {
     :never_tested => "-"
-    :tested(test, _) => "{test.date} {test.germinated}/{test.sown}"
+    :tested(test, _, _) => "{test.date} {test.germinated}/{test.sown}"
   }
 
   [

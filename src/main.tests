@@ -1181,3 +1181,25 @@ test "a low lot has the marks for a poor record and for its best test" with scen
     expect preview("--min-seeds 1500") == told_to_ann("3 lots", text)
   })
 }
+
+test "the tests since the best can have a poor record of their own" with scenarios {
+  with_bank(() => {
+    tests = """
+      L1,1996-06-01,1000,300,-18,5
+      L1,2006-06-01,10,10,-18,5
+      L1,2010-06-01,100,70,-18,5
+      L1,2016-06-01,100,70,-18,5
+      L1,2026-06-01,100,86,-18,5
+      """
+    text = """
+      Due         Lot  Accession  Species          Seeds left  Latest test        Notes
+      2026-06-01  L1   HV 1       Hordeum vulgare       2,400  2026-06-01 86/100  poor record, since best test
+
+      A lot is due from the month in which its germination is projected below 85%.
+      * poor record: its tests together still fall short.
+      * since best test: its earlier tests are left out.
+      """
+    write_barley([2400], tests)
+    expect preview() == told_to_ann("1 lot", text)
+  })
+}

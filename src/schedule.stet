@@ -68,7 +68,7 @@ pub proof fn every_lot_has_a_regrow_date(lot: Lot, policy: Policy) {
 // Returns the reminder for the lot's next test, or none if that isn't due within the horizon.
 fn next_test(lot: Lot, policy: Policy, longest_gap: GapYears) -> Reminder? {
   regrowing = eventual_regrowing(lot, policy)
-  :tested(latest, _) = regrowing.evidence
+  :tested(latest, _, _) = regrowing.evidence
     else return Reminder { ..regrowing, task: test_or_regrow(lot, none) }
   due = try next_test_date(latest.date, regrowing.due, longest_gap)
   if due > policy.horizon_end { return none }
@@ -79,7 +79,7 @@ fn next_test(lot: Lot, policy: Policy, longest_gap: GapYears) -> Reminder? {
 // due later in its own right.
 fn limit_by_test_date(take flagged: Reminder, longest_gap: GapYears) -> Reminder {
   if test_or_regrow(flagged.lot, none) is :retest(_, _) { return flagged }
-  :tested(latest, _) = flagged.evidence else return flagged
+  :tested(latest, _, _) = flagged.evidence else return flagged
   if next_test_date(latest.date, flagged.due, longest_gap) is some(due) and due < flagged.due {
     return Reminder { ..flagged, due, task: :regrow_instead_of_test }
   }
@@ -253,7 +253,7 @@ pub proof fn earlier_tests_never_delay(lot: Lot, policy: Policy) {
     own = eventual_regrowing(lot, policy)
     latest_only = eventual_regrowing(alone, policy)
     prove own.due <= latest_only.due
-    if own.evidence is :tested(a, _) and latest_only.evidence is :tested(b, _) {
+    if own.evidence is :tested(a, _, _) and latest_only.evidence is :tested(b, _, _) {
       prove a.date == b.date
       prove test_month(a.date, own.due, years) <= test_month(b.date, latest_only.due, years)
     }

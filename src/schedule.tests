@@ -104,7 +104,7 @@ test "earlier tests don't put off the regrowing of a lot that can't spare a test
   expect remind(Lot { ..lot, tests: [lot.tests[2]] }, policy)?.due == date("2023-10-01")
   expect remind(lot, policy)?.due == date("2021-06-01")
   expect remind(lot, policy)?.task == Task.regrow_instead_of_test
-  expect remind(lot, policy)?.evidence == Evidence.tested(lot.tests[2], :fitted)
+  expect remind(lot, policy)?.evidence == Evidence.tested(lot.tests[2], :fitted, :all_tests)
 
   // It keeps its row if it can spare a test, and its date doesn't depend on the default slope.
   expect remind(Lot { ..lot, seeds_remaining: 200 }, policy)?.due == date("2027-12-01")

@@ -14,6 +14,7 @@ import sys
 import threading
 from collections import namedtuple
 from datetime import date, timedelta
+from fractions import Fraction
 from functools import cache
 from statistics import NormalDist
 
@@ -133,11 +134,8 @@ def month_of(start, days):
     return date.fromordinal(day).replace(day=1).isoformat()
 
 
-@cache
-def regrowing(species, tests):
-    """Returns the lot's regrow date and notes, whatever the horizon."""
-    if not tests:
-        return TODAY.replace(day=1).isoformat(), "never tested"
+def projected_month(species, tests):
+    """Returns the date and notes that a lot gets from all of these tests."""
     latest = tests[-1].on
     days, mark, is_poor = project(species, tests)
     latest_tests = [test for test in tests if test.on == latest]
@@ -148,6 +146,26 @@ def regrowing(species, tests):
     if is_poor and month_of(latest, 0) < month_of(latest, days):
         days, mark = 0, "poor record"
     return month_of(latest, days), mark
+
+
+@cache
+def regrowing(species, tests):
+    """Returns the lot's regrow date and notes, whatever the horizon."""
+    if not tests:
+        return TODAY.replace(day=1).isoformat(), "never tested"
+
+    def share(on):
+        pooled = [test for test in tests if test.on == on]
+        return Fraction(sum(test.germinated for test in pooled), sum(test.sown for test in pooled))
+
+    due, notes = projected_month(species, tests)
+    dates = sorted({test.on for test in tests})
+    best = max(dates, key=share)
+    if "below threshold" not in notes and len(dates) - dates.index(best) >= 3:
+        again, marks = projected_month(species, [test for test in tests if test.on >= best])
+        if again < due:
+            return again, ", ".join(filter(None, [marks, "since best test"]))
+    return due, notes
 
 
 def reminder(species, tests):
