@@ -7,6 +7,8 @@ import ./lots { Lot, Test }
 data Tally { date: Date, sown: i128, germinated: i128 }
 
 fn tally(date: Date, replicates: [Test]) -> Tally {
+  claim replicates.is_empty() or result.sown > 0
+
   Tally {
     date,
     sown: replicates.sum(test => Int(test.sown)),
@@ -20,18 +22,103 @@ fn Tally.beats(self, other: Tally) -> Bool {
   lead > 0 or lead == 0 and @date < other.date
 }
 
-fn best_date(tests: [Test]) -> Date? {
-  tallies = tests.group_by(test => test.date).map((date, replicates) => tally(date, replicates))
+fn best_of(tallies: [Tally]) -> Tally? {
+  proved require every each in tallies { each.sown > 0 }
+
+  claim (result is none) == tallies.is_empty()
+  claim if result is some(best) {
+    tallies.has(best) and every each in tallies { not each.beats(best) }
+  }
+
   var best = try tallies.first()
   for each in tallies {
     if each.beats(best) { best = each }
   }
 
-  best.date
+  best
+}
+
+spec fn sown_on(tests: [Test], date: Date) -> Int {
+  tests.filter(test => test.date == date).sum(test => Int(test.sown))
+}
+
+spec fn germinated_on(tests: [Test], date: Date) -> Int {
+  tests.filter(test => test.date == date).sum(test => Int(test.germinated))
+}
+
+spec fn has_lower_share(tests: [Test], date: Date, other: Date) -> Bool {
+  germinated_on(tests, date) * sown_on(tests, other)
+    < germinated_on(tests, other) * sown_on(tests, date)
+}
+
+pub fn best_date(tests: [Test]) -> Date? {
+  claim (result is none) == tests.is_empty()
+
+  // It's the date of a test. No other has a higher share, and every earlier one has a lower.
+  claim if result is some(best) {
+    (any test in tests { test.date == best }) and every test in tests {
+      not has_lower_share(tests, best, test.date)
+        and (test.date >= best or has_lower_share(tests, test.date, best))
+    }
+  }
+
+  tallies = tests.group_by(test => test.date).map((date, replicates) => tally(date, replicates))
+  prove every each in tallies {
+    each.sown > 0
+      and each.sown == sown_on(tests, each.date)
+      and each.germinated == germinated_on(tests, each.date)
+      and any test in tests { test.date == each.date }
+  }
+
+  prove every test in tests {
+    any each in tallies { each.date == test.date }
+  }
+
+  best_of(tallies)?.date
 }
 
 // Returns the lot as it would be if the tests from its best date on were its only ones.
 pub fn since_best(lot: Lot) -> Lot {
+  claim match best_date(lot.tests) {
+    some(best) =>
+      identical(result, Lot { ..lot, tests: lot.tests.filter(test => test.date >= best) })
+    none => identical(result, lot)
+  }
+
+  claim if result.tests.size == lot.tests.size { identical(result, lot) }
+
   best = best_date(lot.tests) else return lot
   Lot { ..lot, tests: lot.tests.filter(test => test.date >= best) }
+}
+
+// A lot's tests since its best have none before their own best.
+pub proof fn best_date_stays_the_best(tests: [Test], recent: [Test], best: Date) {
+  require best_date(tests) == best, identical(recent, tests.filter(test => test.date >= best))
+
+  claim if best_date(recent) returns found { found == best }
+
+  if best_date(recent) is some(found) {
+    later_dates_keep_their_tests(tests, best, best)
+    later_dates_keep_their_tests(tests, best, found)
+    prove any test in recent { test.date == best }
+    prove any test in tests { test.date == found }
+    prove found >= best
+    prove not has_lower_share(tests, best, found)
+    prove found == best or has_lower_share(recent, best, found)
+  }
+}
+
+proof fn later_dates_keep_their_tests(tests: [Test], from: Date, date: Date) {
+  decreases tests.size
+
+  claim if date >= from {
+    identical(
+      tests.filter(test => test.date >= from).filter(test => test.date == date),
+      tests.filter(test => test.date == date),
+    )
+  }
+
+  if tests.size > 0 {
+    later_dates_keep_their_tests(tests[..tests.size - 1], from, date)
+  }
 }

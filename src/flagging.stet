@@ -2,9 +2,9 @@
 part proofs/flagging
 
 import time { Date, DayNumber }
-import ./best_date { since_best }
+import ./best_date { best_date, best_date_stays_the_best, since_best }
 import ./lots { Lot, Test, Threshold }
-import ./projection { Basis, Projection, project }
+import ./projection { Basis, Projection, has_three_dates, project }
 
 pub type GapYears = Int where 1 <= it <= 40
 pub type MinSeeds = Int where 1 <= it <= 1_000_000
@@ -147,6 +147,7 @@ fn forecast(lot: Lot, threshold: Threshold) -> Projection {
     own = project(lot, threshold)
     if is_cut_short(lot, threshold) {
       identical(result.crossing, project(without_history(lot), threshold).crossing)
+        and result.is_fit_below == own.is_fit_below
         and result.basis == if own.basis == :fitted { :slow_fit } else { own.basis }
     } else {
       identical(result, own)
@@ -185,12 +186,70 @@ pub spec fn is_by_month_of(crossing: F64, date: Date) -> Bool {
   day_after_month(date) > last_day or crossing.floor() < F64(day_after_month(date))
 }
 
+// Whether the lot's fit is below the threshold on its latest date, though the tests of that date
+// pass and the crossing that counts is in a later month.
+pub spec fn has_poor_record(lot: Lot, threshold: Threshold) -> Bool {
+  not has_failed_latest_test(lot, threshold)
+    and project(lot, threshold).is_fit_below
+    and every test in lot.tests {
+      not is_by_month_of(forecast(lot, threshold).crossing, test.date)
+    }
+}
+
 // A tested lot's month for regrowing, whatever the horizon.
 pub data Outlook { due: Date, latest: Test, basis: Basis }
 
 // Returns the month that all of the lot's tests give it.
 pub fn outlook(lot: Lot, threshold: Threshold) -> Outlook {
   require not lot.tests.is_empty()
+
+  claim result.due.day == 1
+
+  // The test that's shown is a latest one, and is a failed one if there is any.
+  claim lot.tests.has(result.latest)
+    and is_latest(result.latest, lot)
+    and is_below(result.latest, threshold) == has_failed_latest_test(lot, threshold)
+
+  // The month is no later than that of the crossing that counts.
+  claim {
+    crossing = forecast(lot, threshold).crossing
+    if crossing < F64(first_day) {
+      result.due.day_number() == first_day
+    } else {
+      F64(result.due.day_number()) <= crossing
+    }
+  }
+
+  // Nor than that of the latest test, if that failed or the fit is below the threshold by then.
+  // Nothing else brings it forward.
+  claim {
+    is_short = has_failed_latest_test(lot, threshold) or project(lot, threshold).is_fit_below
+    every date: Date {
+      (result.due <= date)
+        == (is_by_month_of(forecast(lot, threshold).crossing, date)
+          or is_short and result.latest.date.with_day(1) <= date)
+    }
+  }
+
+  claim {
+    own = project(lot, threshold).basis
+    is_slow = own == :fitted and is_cut_short(lot, threshold)
+    result.basis
+      == if has_poor_record(lot, threshold) {
+        :poor_record
+      } else if is_slow {
+        :slow_fit
+      } else {
+        own
+      }
+  }
+
+  // A month that's put down to the fit, and to no failed test, is the fit's own.
+  claim if result.basis == :fitted and not has_failed_latest_test(lot, threshold) {
+    is_by_month_of(project(lot, threshold).crossing, result.due)
+  }
+
+  claim (result.basis == :too_few_tests) == not has_three_dates(lot.tests)
 
   latest = latest_test(lot.tests) else panic("the lot has a test")
   projection = forecast(lot, threshold)
@@ -217,9 +276,35 @@ pub fn outlook(lot: Lot, threshold: Threshold) -> Outlook {
   Outlook { due, latest, basis: projection.basis }
 }
 
+// Whether the lot's latest tests pass, and it has three dates from its best on.
+pub spec fn is_projected_again(lot: Lot, threshold: Threshold) -> Bool {
+  not has_failed_latest_test(lot, threshold) and has_three_dates(since_best(lot).tests)
+}
+
+pub spec fn is_earlier_since_best(lot: Lot, threshold: Threshold) -> Bool {
+  is_projected_again(lot, threshold)
+    and outlook(since_best(lot), threshold).due < outlook(lot, threshold).due
+}
+
 // Returns the lot's own outlook, or that of its tests since the best, if that's earlier.
 fn earlier_outlook(lot: Lot, threshold: Threshold) -> (Outlook, Span) {
   require not lot.tests.is_empty()
+
+  claim if is_earlier_since_best(lot, threshold) {
+    identical(result.0, outlook(since_best(lot), threshold)) and result.1 == :since_best
+  } else {
+    identical(result.0, outlook(lot, threshold)) and result.1 == :all_tests
+  }
+
+  // The later tests end as the lot's do, and can only bring its date forward.
+  claim lot.tests.has(result.0.latest)
+    and is_latest(result.0.latest, lot)
+    and is_below(result.0.latest, threshold) == has_failed_latest_test(lot, threshold)
+  claim (result.0.basis == :too_few_tests) == not has_three_dates(lot.tests)
+  claim result.0.due.day == 1 and result.0.due <= outlook(lot, threshold).due
+  claim if is_projected_again(lot, threshold) {
+    result.0.due <= outlook(since_best(lot), threshold).due
+  }
 
   own = outlook(lot, threshold)
   if is_below(own.latest, threshold) { return (own, :all_tests) }
@@ -228,6 +313,7 @@ fn earlier_outlook(lot: Lot, threshold: Threshold) -> (Outlook, Span) {
   recent = since_best(lot)
   if recent.tests.size == lot.tests.size { return (own, :all_tests) }
 
+  proof later_tests_end_alike(lot, recent, best_date(lot.tests) else own.latest.date, threshold)
   again = outlook(recent, threshold)
   if again.basis != :too_few_tests and again.due < own.due { return (again, :since_best) }
   (own, :all_tests)
@@ -238,7 +324,9 @@ fn earlier_outlook(lot: Lot, threshold: Threshold) -> (Outlook, Span) {
 pub spec fn is_due(lot: Lot, policy: Policy) -> Bool {
   lot.tests.is_empty()
     or has_failed_latest_test(lot, policy.threshold)
-    or is_by_month_of(forecast(lot, policy.threshold).crossing, policy.horizon_end)
+    or outlook(lot, policy.threshold).due <= policy.horizon_end
+    or is_projected_again(lot, policy.threshold)
+      and outlook(since_best(lot), policy.threshold).due <= policy.horizon_end
 }
 
 // Returns the lot's reminder, or none if it isn't due within the horizon.
@@ -258,12 +346,10 @@ pub fn flag(lot: Lot, policy: Policy) -> Reminder? {
     crossing < F64(first_day) or F64(reminder.due.day_number()) <= crossing
   }
 
-  // Nor longer than the crossing that counts, whose basis is passed on.
+  // Nor longer than the crossing that counts.
   claim if result is some(reminder) and not lot.tests.is_empty() {
-    projection = forecast(lot, policy.threshold)
-    (projection.crossing < F64(first_day) or F64(reminder.due.day_number()) <= projection.crossing)
-      and reminder.evidence is :tested(_, basis, _)
-      and basis == projection.basis
+    crossing = forecast(lot, policy.threshold).crossing
+    crossing < F64(first_day) or F64(reminder.due.day_number()) <= crossing
   }
 
   claim if not lot.tests.is_empty() and forecast(lot, policy.threshold).crossing < F64(first_day) {
@@ -280,12 +366,16 @@ pub fn flag(lot: Lot, policy: Policy) -> Reminder? {
     }
   }
 
-  // Only a failed test can bring the date forward from the month of the crossing.
+  // The date and its basis are those of all the lot's tests, unless those since its best are
+  // earlier.
   claim if result is some(reminder) and not lot.tests.is_empty() {
-    is_by_month_of(forecast(lot, policy.threshold).crossing, reminder.due)
-      or has_failed_latest_test(lot, policy.threshold) and any test in lot.tests {
-        reminder.due == test.date.with_day(1) and is_latest(test, lot)
-      }
+    is_recent = is_earlier_since_best(lot, policy.threshold)
+    counted = outlook(if is_recent { since_best(lot) } else { lot }, policy.threshold)
+    reminder.due == counted.due
+      and reminder.evidence is :tested(_, basis, span)
+      and basis == counted.basis
+      and (basis == :too_few_tests) == not has_three_dates(lot.tests)
+      and (span == :since_best) == is_recent
   }
 
   // A lot that has failed is due no later than the month of that test, whatever the fit says.
@@ -341,5 +431,21 @@ pub proof fn earlier_tests_never_delay(lot: Lot, policy: Policy) {
     crossing = project(alone, policy.threshold).crossing
     prove is_by_month_of(crossing, limit.due) and is_by_month_of(crossing, policy.horizon_end)
     if flag(lot, policy) is some(reminder) { months_keep_their_order(reminder.due, limit.due) }
+  }
+}
+
+// Nor can those from before its best date, if the rest are enough for a fit.
+pub proof fn tests_before_the_best_never_delay(lot: Lot, recent: Lot, policy: Policy) {
+  require identical(recent, since_best(lot)), is_projected_again(lot, policy.threshold)
+
+  claim if flag(lot, policy) returns found and flag(recent, policy) is some(limit) {
+    found is some(reminder) and reminder.due <= limit.due
+  }
+
+  if best_date(lot.tests) is some(best) {
+    later_tests_end_alike(lot, recent, best, policy.threshold)
+    best_date_stays_the_best(lot.tests, recent.tests, best)
+    filter_all(recent.tests, test => test.date >= best)
+    prove identical(since_best(recent), recent)
   }
 }

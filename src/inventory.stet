@@ -49,6 +49,33 @@ fn TestRow.key(self) -> RowKey {
   }
 }
 
+type RowCounts = Map<RowKey, Size>
+
+// Counts a row of a file, and returns whether it's another test. Rows that are alike are replicates
+// within a file, but in another file they're the same tests again.
+fn count_row(key: RowKey, edit in_file: RowCounts, edit most_in_a_file: RowCounts) -> Bool {
+  claim {
+    copies = (old in_file.get(key) else 0) + 1
+    most = old most_in_a_file.get(key) else 0
+    result == (copies > most)
+      and in_file.get(key) == copies
+      and most_in_a_file.get(key) == max(copies, most)
+  }
+
+  claim every other: RowKey {
+    other == key
+      or in_file.get(other) == old in_file.get(other)
+        and most_in_a_file.get(other) == old most_in_a_file.get(other)
+  }
+
+  edit copies = in_file.get_or_insert(key, 0)
+  edit most = most_in_a_file.get_or_insert(key, 0)
+  copies += 1
+  if copies <= most { return false }
+  most = copies
+  true
+}
+
 SpeciesRow is csv.Csv
 LotRow is csv.Csv
 TestRow is csv.Csv
@@ -85,6 +112,11 @@ fn each_row<Row: csv.Csv + Owned>(text: Str, add: fn(Row) fails BadRow) {
     while reader.next() {
       invariant if problems.is_empty() { no_row_failed() }
 
+      // The callers' claims need these, about the functions that they pass as `add`.
+      invariant if problems.is_empty() { Inventory.add_species never failed }
+      invariant if problems.is_empty() { Inventory.add_lot never failed }
+      invariant if problems.is_empty() { Inventory.add_test never failed }
+
       if reader.row.all(cell => cell.is_blank()) { continue }
       add_row<Row>(reader, add) catch e {
         problems.push(match e {
@@ -100,12 +132,11 @@ fn each_row<Row: csv.Csv + Owned>(text: Str, add: fn(Row) fails BadRow) {
   if not problems.is_empty() { fail BadFile { problems } }
 }
 
-// Species are keyed by `unicode.name_key`, and lots by their ids. `counted` has the number of tests
-// that have been made of each kind of row.
+// Species are keyed by `unicode.name_key`, and lots by their ids.
 pub type Inventory {
   species: Map<Text, Species> = Map(),
   lots: Map<Text, Lot> = Map(),
-  counted: Map<RowKey, Int> = Map(),
+  most_in_a_file: RowCounts = Map(),
 }
   claim every id, lot in @lots { lot.id == id }
 
@@ -142,8 +173,10 @@ pub fn Inventory.read_tests(edit self, text: Str, today: Date) {
   claim if succeeds { Inventory.add_test never failed }
   claim @lots.size == old @lots.size
 
-  var in_file = Map<RowKey, Int>()
-  each_row<TestRow>(text, row => @add_test(row, today, edit in_file))
+  var in_file: RowCounts = Map()
+  each_row<TestRow>(text, row => {
+    if count_row(row.key(), edit in_file, edit @most_in_a_file) { @add_test(row, today) }
+  })
 }
 
 fn Inventory.add_species(edit self, row: SpeciesRow) {
@@ -201,21 +234,15 @@ spec fn TestRow.describes(self, test: Test) -> Bool {
     and identical(test.conditions, Conditions { temperature: @temperature, moisture: @moisture })
 }
 
-// `in_file` counts the rows of this file so far.
-fn Inventory.add_test(edit self, row: TestRow, today: Date, edit in_file: Map<RowKey, Int>) {
-  // The row becomes one more test of its own lot, unless an earlier file had as many like it.
-  // Nothing else is lost or changed.
+fn Inventory.add_test(edit self, row: TestRow, today: Date) {
+  // The row becomes one more test of its own lot, and nothing else is lost or changed.
   claim if succeeds {
     (old @lots).get(row.lot) is some(was)
       and @lots.get(row.lot) is some(lot)
       and identical(was, Lot { ..lot, tests: was.tests })
-      and if (old in_file.get(row.key()) else 0) < (old @counted.get(row.key()) else 0) {
-        identical(lot.tests, was.tests)
-      } else {
-        lot.tests.last() is some(test)
-          and identical(lot.tests, was.tests + [test])
-          and row.describes(test)
-      }
+      and lot.tests.last() is some(test)
+      and identical(lot.tests, was.tests + [test])
+      and row.describes(test)
   }
 
   claim every id: Text {
@@ -232,14 +259,6 @@ fn Inventory.add_test(edit self, row: TestRow, today: Date, edit in_file: Map<Ro
     fail BadRow { reason: "the test's date, {row.date}, is in the future" }
   }
 
-  // Rows that are alike are replicates within a file, but are the same tests in another.
-  key = row.key()
-  edit copies = in_file.get_or_insert(key, 0)
-  edit counted = @counted.get_or_insert(key, 0)
-  copies += 1
-  if copies <= counted { return }
-
-  counted += 1
   conditions = Conditions { temperature: row.temperature, moisture: row.moisture }
   lot.tests.push(Test { date: row.date, sown: row.sown, germinated: row.germinated, conditions })
 }

@@ -2,8 +2,10 @@
 part proofs/letter
 
 import unicode
+import ./best_date { since_best }
 import ./flagging {
-  Policy, Reminder, flag, has_failed_latest_test, is_below, is_by_month_of, is_cut_short,
+  Policy, Reminder, flag, has_failed_latest_test, has_poor_record, is_below, is_by_month_of,
+  is_cut_short, is_earlier_since_best,
 }
 import ./lots { Lot }
 import ./messages { Message }
@@ -24,6 +26,17 @@ table Note        | label: Str                      | meaning: Str {
 }
 
 fn notes(reminder: Reminder, policy: Policy) -> List<Note> {
+  claim result.has(:low_stock) == (reminder.task is :regrow_for_low_stock)
+    and result.has(:too_few_seeds) == (reminder.task is :regrow_instead_of_test)
+    and result.has(:never_tested) == (reminder.evidence is :never_tested)
+    and result.has(:below_threshold)
+      == (reminder.evidence is :tested(latest, _, _) and is_below(latest, policy.threshold))
+    and result.has(:too_few_tests) == (reminder.evidence is :tested(_, :too_few_tests, _))
+    and result.has(:no_decline) == (reminder.evidence is :tested(_, :no_decline, _))
+    and result.has(:slow_fit) == (reminder.evidence is :tested(_, :slow_fit, _))
+    and result.has(:poor_record) == (reminder.evidence is :tested(_, :poor_record, _))
+    and result.has(:since_best) == (reminder.evidence is :tested(_, _, :since_best))
+
   var found: List<Note> = match reminder.evidence {
     :never_tested => [:never_tested]
     :tested(latest, _, _) => if is_below(latest, policy.threshold) {
@@ -56,12 +69,22 @@ pub proof fn marks_follow_the_rules(lot: Lot, policy: Policy) {
     marks.has(:never_tested) == not is_tested
       and marks.has(:below_threshold) == has_failed_latest_test(lot, policy.threshold)
       and marks.has(:too_few_tests) == (is_tested and not has_three_dates(lot.tests))
+      and marks.has(:since_best) == (is_tested and is_earlier_since_best(lot, policy.threshold))
+  }
+
+  // The other marks are those of the tests that gave the date.
+  claim if flag(lot, policy) is some(reminder) {
+    marks = notes(reminder, policy)
+    counted = if marks.has(:since_best) { since_best(lot) } else { lot }
+    is_poor = not lot.tests.is_empty() and has_poor_record(counted, policy.threshold)
+    is_projected = not lot.tests.is_empty() and not is_poor
+    marks.has(:poor_record) == is_poor
       and marks.has(:no_decline)
-        == (is_tested and project(lot, policy.threshold).basis == :no_decline)
+        == (is_projected and project(counted, policy.threshold).basis == :no_decline)
       and marks.has(:slow_fit)
-        == (is_tested
-          and project(lot, policy.threshold).basis == :fitted
-          and is_cut_short(lot, policy.threshold))
+        == (is_projected
+          and project(counted, policy.threshold).basis == :fitted
+          and is_cut_short(counted, policy.threshold))
   }
 
   // A curator can take a date with no mark to come from the lot's own fit.
@@ -83,6 +106,8 @@ pub proof fn marks_follow_the_schedule(lot: Lot, policy: Policy) {
       and marks.has(:too_few_tests) == usual.has(:too_few_tests)
       and marks.has(:no_decline) == usual.has(:no_decline)
       and marks.has(:slow_fit) == usual.has(:slow_fit)
+      and marks.has(:poor_record) == usual.has(:poor_record)
+      and marks.has(:since_best) == usual.has(:since_best)
   }
 }
 

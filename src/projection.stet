@@ -272,6 +272,17 @@ fn decline(pooled: [Observation], species: Species) -> Decline {
     (result.basis == :fitted) == (fall >= 1e-6)
   }
 
+  // Where the fit is on the latest date is passed on, whether or not it falls.
+  claim if pooled.size >= 3 {
+    samples = aged_from(pooled, first_loss(pooled)).map(each => each.sample)
+    identical(
+      result.fitted_level,
+      some(probit.fit(samples).level_at(samples[samples.size - 1].age)),
+    )
+  } else {
+    result.fitted_level is none
+  }
+
   claim if result.basis == :fitted {
     is_aged_from(result.history, first_loss(pooled))
       and identical(result.line, probit.fit(result.history.map(each => each.sample)))
@@ -311,6 +322,15 @@ pub fn project(lot: Lot, threshold: Threshold) -> Projection {
     result.basis == basis
       and (not is_in_range(history, line, level)
         or crosses_on(result.crossing, history, line, level))
+  }
+
+  // A lot with enough tests has a fit, which is below the threshold unless it's above or tied.
+  claim {
+    fitted_level = decline(pool_by_date(lot.tests, lot.species), lot.species).fitted_level
+    (fitted_level is not none) == has_three_dates(lot.tests)
+      and result.is_fit_below
+        == (fitted_level is some(fitted)
+          and fitted < probit.of_share(F64(threshold) / 100.0) - 1e-7)
   }
 
   own = decline(pool_by_date(lot.tests, lot.species), lot.species)

@@ -1,9 +1,14 @@
 // Decides whether a lot is due for a germination test, or is short of seeds, and by which month.
+part proofs/schedule
+
 import time { Date }
+import ./best_date { best_date, since_best }
 import ./flagging {
-  GapYears, Policy, Reminder, Task, flag, has_failed_latest_test, is_latest, without_history,
+  GapYears, Policy, Reminder, Task, flag, has_failed_latest_test, is_latest, is_projected_again,
+  without_history,
 }
 import ./lots { Lot }
+import ./projection { project }
 
 pub const min_gap_months = 12
 const min_sown = 20
@@ -109,6 +114,10 @@ pub fn remind(lot: Lot, policy: Policy) -> Reminder? {
     identical(reminder.lot, lot)
       and reminder.due.day == 1
       and reminder.due <= eventual_regrowing(lot, policy).due
+  }
+
+  claim if result is some(reminder) {
+    identical(reminder.evidence, eventual_regrowing(lot, policy).evidence)
   }
 
   // Asking for tests never drops a lot, or makes its date later.
@@ -249,13 +258,37 @@ pub proof fn earlier_tests_never_delay(lot: Lot, policy: Policy) {
   flagging.latest_tests_stand_alone(lot, alone, policy.threshold)
   flagging.earlier_tests_never_delay(lot, policy)
   flagging.earlier_tests_never_delay(lot, Policy { ..policy, horizon_end: end_of_calendar })
-  if policy.retest is some(years) and not lot.tests.is_empty() {
-    own = eventual_regrowing(lot, policy)
-    latest_only = eventual_regrowing(alone, policy)
-    prove own.due <= latest_only.due
-    if own.evidence is :tested(a, _, _) and latest_only.evidence is :tested(b, _, _) {
-      prove a.date == b.date
-      prove test_month(a.date, own.due, years) <= test_month(b.date, latest_only.due, years)
-    }
+  if not lot.tests.is_empty() { earlier_regrowing_is_listed_no_later(lot, alone, policy) }
+}
+
+// Nor can those from before its best date, if the rest are enough for a fit.
+pub proof fn tests_before_the_best_never_delay(lot: Lot, recent: Lot, policy: Policy) {
+  require identical(recent, since_best(lot)), is_projected_again(lot, policy.threshold)
+
+  claim if remind(lot, policy) returns found and remind(recent, policy) is some(limit) {
+    found is some(reminder)
+      and (reminder.due <= limit.due or limit.is_for_test() and reminder.task is :regrow)
+  }
+
+  if best_date(lot.tests) is some(best) {
+    flagging.later_tests_end_alike(lot, recent, best, policy.threshold)
+  }
+
+  flagging.tests_before_the_best_never_delay(lot, recent, policy)
+  flagging.tests_before_the_best_never_delay(lot, recent, Policy {
+    ..policy,
+    horizon_end: end_of_calendar,
+  })
+
+  earlier_regrowing_is_listed_no_later(lot, recent, policy)
+}
+
+// A lot whose fit is below the threshold on its latest date is listed for regrowing, whatever the
+// options.
+pub proof fn fit_below_threshold_is_listed(lot: Lot, policy: Policy) {
+  require not lot.tests.is_empty(), every test in lot.tests { test.date <= policy.horizon_end }
+
+  claim if project(lot, policy.threshold).is_fit_below and remind(lot, policy) returns found {
+    found is some(reminder) and not reminder.is_for_test()
   }
 }

@@ -19,3 +19,16 @@ proof fn months_keep_their_order(a: Date, b: Date) {
   claim if day_after_month(b) > last_day { a <= b }
   claim b.day_number() >= first_day
 }
+
+pub proof fn later_tests_end_alike(lot: Lot, recent: Lot, from: Date, threshold: Threshold) {
+  require identical(recent.tests, lot.tests.filter(test => test.date >= from))
+  require any test in lot.tests { test.date == from }
+
+  claim not recent.tests.is_empty()
+  claim every test in recent.tests {
+    lot.tests.has(test) and is_latest(test, recent) == is_latest(test, lot)
+  }
+
+  claim has_failed_latest_test(recent, threshold) == has_failed_latest_test(lot, threshold)
+  claim if has_three_dates(recent.tests) { has_three_dates(lot.tests) }
+}
