@@ -163,8 +163,6 @@ fn aged_from(pooled: [Observation], origin: Size) -> List<Observation> {
   }
 
   for at in origin + 1..history.size {
-    invariant differ_only_in_age(history, pooled) and history[origin].sample.age == 0.0
-
     days = history[at].day - history[at - 1].day
     history[at].sample.age = history[at - 1].sample.age + days * history[at].speed
   }

@@ -26,6 +26,8 @@ proof fn earlier_regrowing_is_listed_no_later(lot: Lot, other: Lot, policy: Poli
     prove is_latest(a, lot) and lot.tests.has(a)
     prove is_latest(b, other) and other.tests.has(b)
     prove is_latest(b, lot) and lot.tests.has(b)
+
+    // Both tests are counted from the same date, so the earlier regrowing has the earlier test.
     prove a.date == b.date
     prove test_month(a.date, own.due, years) <= test_month(b.date, later.due, years)
     if not is_low(lot, policy)
