@@ -123,12 +123,22 @@ and that a row shows no marks but the lot's own.
 
 **Flags and dates,** without `--retest`, for a lot that isn't low
 - A lot is flagged exactly when it has no tests, or a test on its latest date is below the threshold,
-  or it crosses in or before the month in which the horizon ends.
-- Its date is the first of the month of its crossing, or of its failed latest test if that's earlier.
-  With no tests, it's the first of this month. A crossing outside the years 0 to 9999 counts as the
-  nearer end of them.
+  or its date is within the horizon.
+- Its tests give it the first of the month of its crossing. If its latest test failed, or its fitted
+  line is below the threshold on that date, they give it that date's month if that's earlier. A
+  crossing outside the years 0 to 9999 counts as the nearer end of them.
+- That's its date, unless its latest tests pass, it has three or more dates from its best on, and
+  those give an earlier month, which then counts. With no tests, it's the first of this month.
+- Its best date has the highest pooled share, and is the earliest that does.
 - No lot is due later than its own line's crossing.
 - If a lot's latest tests pass, its earlier ones can't hide it or make its date later.
+
+**With any options**
+- A lot whose fitted line is below the threshold on its latest date, by more than a ten-millionth
+  of a probit, is listed for regrowing. This assumes that no test is dated after the horizon, and
+  it's only tested that a test dated after today is refused.
+- If a lot's latest tests pass, and it has three or more dates from its best on, its tests from
+  before that date can't hide it. With fewer dates, that's only tested.
 
 **With `--retest`**
 - Whether a lot is listed, its date, and the seeds to sow are as in "When a lot is retested".
@@ -158,6 +168,8 @@ and that a row shows no marks but the lot's own.
 **A run**
 - A row that can't be parsed or is refused fails its file, and then nothing is sent. Adding a lot or
   a test loses no other, and a test goes to the lot that it names.
+- A row of tests is judged new just when its file has then had more like it than any earlier file.
+  Which rows are alike, and that just the new ones are added, is only tested.
 - Once the files are read, no lot is passed over, except those of other curators with `--only`.
 - Unless it's refused before it starts, a real run tries to send each message once, to its
   curator alone, and sends nothing else. It exits with 0 only if the relay accepted every one.
@@ -173,10 +185,13 @@ and that a row shows no marks but the lot's own.
 - That in steady storage, results that only fall are fitted, and those that never fall aren't,
   however many seeds were sown.
 - That a tie between the two crossings goes to the fit, and what counts as a tie.
+- That "poor record" is only given to a lot whose tests show no decline.
 - That ordinary lots are within the limits of the crossing's proof.
-- Parsing the files: that no row is skipped or dropped after it's added, which rows are refused,
-  that they're named, and that a species gets its own row's values.
-- Parsing the options, and that today's date comes from the clock when `--today` isn't given.
+- Parsing the files: that only repeats are skipped, that no row is dropped later, which rows are
+  refused, that they're named, and that a species gets its own row's values.
+- That naming a file of tests twice changes nothing.
+- Parsing the options, refusing one that's given twice, and that today's date comes from the clock
+  when `--today` isn't given.
 - The wording and layout of a message, its counts of lots, a row's accession, species and latest
   test, and the order of marks and of lots with the same date.
 - What a dry run prints, and naming a curator who was missed.
