@@ -60,9 +60,10 @@ def draw_tests(species):
 
 
 def regress(points):
-    """Fits (years, sown, germinated) by Finney's method of working probits."""
+    """Fits (years, sown, germinated) by Finney's method of working probits. It takes only part of
+    each step, since whole ones can swing between two lines for ever."""
     level = slope = 0.0
-    for _ in range(60):
+    for _ in range(80):
         w = wx = wy = wxx = wxy = 0.0
         for x, sown, germinated in points:
             z = max(-7, min(level + slope * x, 7))
@@ -71,8 +72,9 @@ def regress(points):
             y = level + slope * x + (germinated / sown - share) / density
             w, wx, wy = w + weight, wx + weight * x, wy + weight * y
             wxx, wxy = wxx + weight * x * x, wxy + weight * x * y
-        slope = (w * wxy - wx * wy) / (w * wxx - wx * wx)
-        level = (wy - slope * wx) / w
+        next_slope = (w * wxy - wx * wy) / (w * wxx - wx * wx)
+        next_level = (wy - next_slope * wx) / w
+        level, slope = level + 0.7 * (next_level - level), slope + 0.7 * (next_slope - slope)
     return level, slope
 
 
