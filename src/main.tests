@@ -11,7 +11,9 @@ const expected_messages: [u8] = embed "../example/messages.txt"
 
 const curators: [Str] = ["ann@bank.example", "bo@bank.example"]
 const tests_header = "lot,date,sown,germinated,temperature,moisture\n"
+const barley_row = "Hordeum vulgare,0.02,-18,5,"
 
+// Runs the scene with the bank of example/, in files named species, lots and tests.
 fn with_bank(scene: fn()) {
   files: [(Str, [u8])] = [("species", species_csv), ("lots", lots_csv), ("tests", tests_csv)]
   settings: [Str] = ["SMTP={mail_relay_address("smtp")}"]
@@ -26,7 +28,26 @@ fn preview(arguments: Str = "") -> CommandResult { regrow("--dry-run {arguments}
 
 fn send(arguments: Str = "") -> CommandResult { regrow("--from seeds@bank.example {arguments}") }
 
+// Replaces the example's lots and tests by these rows, and its species too if one is given.
+fn write_bank(lots: Str, tests: Str, species: Str? = none) {
+  write_file("lots", "lot,accession,species,curator,seeds_remaining\n{lots}\n")
+  write_file("tests", "{tests_header}{tests}\n")
+  if species is some(row) {
+    write_file("species", "species,default_slope,temperature,moisture,cw\n{row}\n")
+  }
+}
+
+// What a dry run gives if it prints these messages.
+fn printed(messages: Str) -> CommandResult { CommandResult { stdout: "{messages}\n\n" } }
+
 fn refused(stderr: Str) -> CommandResult { CommandResult { exit_code: 2, stderr } }
+
+// What a run gives if it can't mail Ann's two lots or Bo's three.
+fn both_failed(how: Str, why: Str) -> CommandResult {
+  stderr = "regrow: {how} 2 lots to ann@bank.example: {why}\n"
+    + "regrow: {how} 3 lots to bo@bank.example: {why}\n"
+  CommandResult { exit_code: 1, stderr }
+}
 
 test "prints the example's messages" with scenarios {
   with_bank(() => {
@@ -60,8 +81,8 @@ test "four tests on two dates are too few, and a third date is enough" with scen
 test "today comes from the clock" with scenarios {
   with_bank(() => {
     write_file("tests", tests_header)
-    printed = run_command("--species species --lots lots --dry-run tests").stdout
-    expect printed.contains("As of {time.date(Clock.now())},")
+    stdout = run_command("--species species --lots lots --dry-run tests").stdout
+    expect stdout.contains("As of {time.date(Clock.now())},")
   })
 }
 
@@ -110,12 +131,6 @@ test "a dry run or a bad file sends nothing" with scenarios {
     expect send("lots").exit_code == 2
     expect since.outgoing_calls("MAIL").is_empty()
   })
-}
-
-fn both_failed(how: Str, why: Str) -> CommandResult {
-  stderr = "regrow: {how} 2 lots to ann@bank.example: {why}\n"
-    + "regrow: {how} 3 lots to bo@bank.example: {why}\n"
-  CommandResult { exit_code: 1, stderr }
 }
 
 test "each message that fails is reported" with scenarios {
@@ -171,7 +186,7 @@ test "sending needs a sender and a relay" with scenarios {
     expect regrow() == refused("regrow: --from is required, unless this is a --dry-run\n")
     expect regrow("--from seeds") == refused("regrow: --from isn't an email address\n")
 
-    arguments = "--species species --lots lots --today 2027-01-07 --from a@bank.example tests"
+    arguments = "{bank_arguments} --from a@bank.example"
     expect run_command("SMTP= {arguments}")
       == refused("regrow: SMTP: set it to the relay's HOST:PORT\n")
     expect run_command("SMTP=log {arguments}").exit_code == 2
@@ -181,7 +196,7 @@ test "sending needs a sender and a relay" with scenarios {
 test "a login only goes to its own host, over TLS" with scenarios {
   with_bank(() => {
     host = mail_relay_address("smtp").cut(':').0
-    arguments = "--species species --lots lots --today 2027-01-07 --from a@bank.example tests"
+    arguments = "{bank_arguments} --from a@bank.example"
     expect run_command("SMTP_LOGIN=ann:secret@{host} {arguments}").exit_code == 0
     expect run_command("SMTP_LOGIN=ann:secret@{host} {arguments} --no-tls").exit_code == 2
     expect run_command("SMTP_LOGIN=ann:secret@other.example {arguments}").exit_code == 2
@@ -201,31 +216,13 @@ test "whatever fails, a curator gets one message or is named in an error" with s
   })
 }
 
-// Replaces the bank by one species, stored at -20 °C, and these lots of Ann's. The accession of
-// the lot B-101 is GB 101.
-fn write_bank(species: Str, default_slope: F64, ids: [Str], tests: Str, moisture: Str = "5") {
-  species_row = "{species},{default_slope},-20,{moisture},\n"
-  lot_rows = ids.map(id => "{id},GB {id[2..]},{species},ann@bank.example,1200\n").join("")
-  write_file("species", "species,default_slope,temperature,moisture,cw\n" + species_row)
-  write_file("lots", "lot,accession,species,curator,seeds_remaining\n" + lot_rows)
-  write_file("tests", "{tests_header}{tests}\n")
-}
-
-// What a dry run prints for Ann, given the text from her table on.
-fn told_to_ann(count: Str, text: Str, by: Str = "2029-01-07") -> CommandResult {
-  stdout = """
-    To: ann@bank.example
-    Subject: Seed regeneration: {count} due by {by}
-
-    As of 2027-01-07, these lots of yours are due for regrowing by {by}.
-
-    {text}
-    """
-  CommandResult { stdout: stdout + "\n\n" }
-}
-
 test "harsh storage in the past doesn't hide a lot" with scenarios {
   with_bank(() => {
+    lots = """
+      B-101,GB 101,Hordeum vulgare,ann@bank.example,1200
+      B-102,GB 102,Hordeum vulgare,ann@bank.example,1200
+      B-103,GB 103,Hordeum vulgare,ann@bank.example,1200
+      """
     tests = """
       B-101,2005-03-10,100,98,-20,5
       B-101,2015-03-10,100,94,-20,5
@@ -238,6 +235,11 @@ test "harsh storage in the past doesn't hide a lot" with scenarios {
       B-103,2025-03-10,100,86,-20,5
       """
     text = """
+      To: ann@bank.example
+      Subject: Seed regeneration: 3 lots due by 2029-01-07
+
+      As of 2027-01-07, these lots of yours are due for regrowing by 2029-01-07.
+
       Due         Lot    Accession  Species          Seeds left  Latest test        Notes
       2026-01-01  B-101  GB 101     Hordeum vulgare       1,200  2025-03-10 86/100
       2027-05-01  B-102  GB 102     Hordeum vulgare       1,200  2025-03-10 86/100  default slope (slow fit)
@@ -246,13 +248,18 @@ test "harsh storage in the past doesn't hide a lot" with scenarios {
       A lot is due from the month in which its germination is projected below 85%.
       * default slope (slow fit): its own tests would give it longer.
       """
-    write_bank("Hordeum vulgare", 0.02, ["B-101", "B-102", "B-103"], tests)
-    expect preview() == told_to_ann("3 lots", text)
+    write_bank(lots, tests, "Hordeum vulgare,0.02,-20,5,")
+    expect preview() == printed(text)
   })
 }
 
 test "a fit that barely falls doesn't hide a lot" with scenarios {
   with_bank(() => {
+    lots = """
+      L-201,GB 201,Lactuca sativa,ann@bank.example,1200
+      L-202,GB 202,Lactuca sativa,ann@bank.example,1200
+      L-203,GB 203,Lactuca sativa,ann@bank.example,1200
+      """
     tests = """
       L-201,2005-03-10,200,177,-20,5
       L-201,2015-03-10,200,176,-20,5
@@ -263,6 +270,11 @@ test "a fit that barely falls doesn't hide a lot" with scenarios {
       L-203,2025-03-10,200,176,-20,5
       """
     text = """
+      To: ann@bank.example
+      Subject: Seed regeneration: 3 lots due by 2029-01-07
+
+      As of 2027-01-07, these lots of yours are due for regrowing by 2029-01-07.
+
       Due         Lot    Accession  Species         Seeds left  Latest test         Notes
       2027-12-01  L-201  GB 201     Lactuca sativa       1,200  2025-03-10 176/200  default slope (slow fit)
       2027-12-01  L-202  GB 202     Lactuca sativa       1,200  2025-03-10 176/200  default slope (no decline)
@@ -273,14 +285,19 @@ test "a fit that barely falls doesn't hide a lot" with scenarios {
       * default slope (no decline): its tests are level or rising.
       * default slope (slow fit): its own tests would give it longer.
       """
-    write_bank("Lactuca sativa", 0.05, ["L-201", "L-202", "L-203"], tests)
-    expect preview() == told_to_ann("3 lots", text)
+    write_bank(lots, tests, "Lactuca sativa,0.05,-20,5,")
+    expect preview() == printed(text)
   })
 }
 
 test "the default slope only limits a lot whose latest tests all pass, and pools them"
     with scenarios {
   with_bank(() => {
+    lots = """
+      B-111,GB 111,Hordeum vulgare,ann@bank.example,1200
+      B-112,GB 112,Hordeum vulgare,ann@bank.example,1200
+      B-113,GB 113,Hordeum vulgare,ann@bank.example,1200
+      """
     tests = """
       B-111,2005-03-10,100,98,-20,5
       B-111,2015-03-10,100,94,-20,15
@@ -295,6 +312,11 @@ test "the default slope only limits a lot whose latest tests all pass, and pools
       B-113,2025-03-10,100,87,-20,5
       """
     text = """
+      To: ann@bank.example
+      Subject: Seed regeneration: 3 lots due by 2029-01-07
+
+      As of 2027-01-07, these lots of yours are due for regrowing by 2029-01-07.
+
       Due         Lot    Accession  Species          Seeds left  Latest test        Notes
       2025-03-01  B-111  GB 111     Hordeum vulgare       1,200  2025-03-10 80/100  below threshold
       2025-03-01  B-112  GB 112     Hordeum vulgare       1,200  2025-03-10 42/50   below threshold
@@ -304,13 +326,17 @@ test "the default slope only limits a lot whose latest tests all pass, and pools
       * below threshold: the latest test fell short.
       * default slope (slow fit): its own tests would give it longer.
       """
-    write_bank("Hordeum vulgare", 0.02, ["B-111", "B-112", "B-113"], tests)
-    expect preview() == told_to_ann("3 lots", text)
+    write_bank(lots, tests, "Hordeum vulgare,0.02,-20,5,")
+    expect preview() == printed(text)
   })
 }
 
 test "a slow fit's limit follows the latest storage and the threshold" with scenarios {
   with_bank(() => {
+    lots = """
+      L-211,GB 211,Lactuca sativa,ann@bank.example,1200
+      L-212,GB 212,Lactuca sativa,ann@bank.example,1200
+      """
     tests = """
       L-211,2005-03-10,100,91,4,5
       L-211,2015-03-10,100,90,4,5
@@ -320,25 +346,31 @@ test "a slow fit's limit follows the latest storage and the threshold" with scen
       L-212,2025-03-10,100,90,-20,5
       """
     text = """
+      To: ann@bank.example
+      Subject: Seed regeneration: 1 lot due by 2029-01-07
+
+      As of 2027-01-07, these lots of yours are due for regrowing by 2029-01-07.
+
       Due         Lot    Accession  Species         Seeds left  Latest test        Notes
       2028-03-01  L-211  GB 211     Lactuca sativa       1,200  2025-03-10 90/100  default slope (slow fit)
 
       A lot is due from the month in which its germination is projected below 75%.
       * default slope (slow fit): its own tests would give it longer.
       """
-    write_bank("Lactuca sativa", 0.05, ["L-211", "L-212"], tests)
-    expect preview("--threshold 75") == told_to_ann("1 lot", text)
+    write_bank(lots, tests, "Lactuca sativa,0.05,-20,5,")
+    expect preview("--threshold 75") == printed(text)
   })
 }
 
 test "a slow fit isn't flagged until the horizon reaches its limit" with scenarios {
   with_bank(() => {
+    lots = "L-221,GB 221,Lactuca sativa,ann@bank.example,1200"
     tests = """
       L-221,2005-03-10,100,91,-20,5
       L-221,2015-03-10,100,90,-20,5
       L-221,2025-03-10,100,90,-20,5
       """
-    write_bank("Lactuca sativa", 0.05, ["L-221"], tests)
+    write_bank(lots, tests, "Lactuca sativa,0.05,-20,5,")
     expect preview("--horizon 36") == CommandResult { stdout: "No lots are due by 2030-01-07.\n" }
     expect preview("--horizon 37").stdout.contains("2030-02-01  L-221")
   })
@@ -348,11 +380,12 @@ test "a moisture that was exported as a fraction is refused, and nothing is sent
   with_bank(() => {
     since = checkpoint()
     problem = "line 2: moisture must be 1.0 to 100.0 (write 5 for 5%)\n"
-    write_bank("Lactuca sativa", 0.05, ["L-231"], "L-231,2025-03-10,200,176,-20,0.05")
+    lots = "L-231,GB 231,Lactuca sativa,ann@bank.example,1200"
+    write_bank(lots, "L-231,2025-03-10,200,176,-20,0.05", "Lactuca sativa,0.05,-20,5,")
     expect preview() == refused("regrow: tests: {problem}")
     expect send() == refused("regrow: tests: {problem}")
 
-    write_bank("Lactuca sativa", 0.05, ["L-241"], "L-241,2025-03-10,200,176,-20,5", "0.99")
+    write_bank(lots, "L-231,2025-03-10,200,176,-20,5", "Lactuca sativa,0.05,-20,0.99,")
     expect preview() == refused("regrow: species: {problem}")
     expect send() == refused("regrow: species: {problem}")
     expect since.outgoing_calls("MAIL").is_empty()
@@ -361,8 +394,17 @@ test "a moisture that was exported as a fraction is refused, and nothing is sent
 
 test "a moisture of exactly 1 is accepted, and counts as 3" with scenarios {
   with_bank(() => {
+    lots = """
+      L-251,GB 251,Lactuca sativa,ann@bank.example,1200
+      L-252,GB 252,Lactuca sativa,ann@bank.example,1200
+      """
     tests = "L-251,2025-03-10,200,176,-20,1\nL-252,2025-03-10,200,176,-20,3"
     text = """
+      To: ann@bank.example
+      Subject: Seed regeneration: 2 lots due by 2029-01-07
+
+      As of 2027-01-07, these lots of yours are due for regrowing by 2029-01-07.
+
       Due         Lot    Accession  Species         Seeds left  Latest test         Notes
       2027-12-01  L-251  GB 251     Lactuca sativa       1,200  2025-03-10 176/200  default slope (too few tests)
       2027-12-01  L-252  GB 252     Lactuca sativa       1,200  2025-03-10 176/200  default slope (too few tests)
@@ -370,18 +412,10 @@ test "a moisture of exactly 1 is accepted, and counts as 3" with scenarios {
       A lot is due from the month in which its germination is projected below 85%.
       * default slope (too few tests): projected at the species' usual decline.
       """
-    write_bank("Lactuca sativa", 0.05, ["L-251", "L-252"], tests, "1")
-    expect preview() == told_to_ann("2 lots", text)
+    write_bank(lots, tests, "Lactuca sativa,0.05,-20,1,")
+    expect preview() == printed(text)
   })
 }
-
-// Replaces the example's lots and tests by these rows, and keeps its species.
-fn write_lots(lots: Str, tests: Str) {
-  write_file("lots", "lot,accession,species,curator,seeds_remaining\n{lots}\n")
-  write_file("tests", "{tests_header}{tests}\n")
-}
-
-fn printed(messages: Str) -> CommandResult { CommandResult { stdout: "{messages}\n\n" } }
 
 test "a curator's lots to regrow and to retest are in one message" with scenarios {
   with_bank(() => {
@@ -442,7 +476,7 @@ test "a curator's lots to regrow and to retest are in one message" with scenario
       * never tested: there's nothing to project from.
       * default slope (too few tests): projected at the species' usual decline.
       """
-    write_lots(lots, tests)
+    write_bank(lots, tests)
     expect preview("--retest 10") == printed(text)
 
     since = checkpoint()
@@ -496,7 +530,7 @@ test "a test is due a third of the way to the regrow date, within limits" with s
       * default slope (no decline): its tests are level or rising.
       * default slope (slow fit): its own tests would give it longer.
       """
-    write_lots(lots, tests)
+    write_bank(lots, tests)
     expect preview("--retest 10") == printed(text)
   })
 }
@@ -526,7 +560,7 @@ test "a test is listed if it's due in the horizon's last month" with scenarios {
       A test is due a third of the way to that month, but 12 to 60 months after the latest.
       * default slope (too few tests): projected at the species' usual decline.
       """
-    write_lots(lots, tests)
+    write_bank(lots, tests)
     expect preview("--retest 5") == printed(text)
   })
 }
@@ -577,7 +611,7 @@ test "a lot that can't spare a test is listed for regrowing" with scenarios {
       * too few seeds to test: it's due when its test would have been.
       * default slope (too few tests): projected at the species' usual decline.
       """
-    write_lots(lots, tests)
+    write_bank(lots, tests)
     expect preview("--retest 10") == printed(text)
 
     without = """
@@ -629,7 +663,7 @@ test "tests follow the other options, and ties are in the order of the lots file
       A test is due a third of the way to that month, but 12 to 12 months after the latest.
       * default slope (too few tests): projected at the species' usual decline.
       """
-    write_lots(lots, tests)
+    write_bank(lots, tests)
     expect preview("--horizon 0 --threshold 75 --retest 1 --only bo@bank.example") == printed(text)
   })
 }
@@ -637,6 +671,11 @@ test "tests follow the other options, and ties are in the order of the lots file
 test "a message with nothing to retest is laid out as without --retest" with scenarios {
   with_bank(() => {
     text = """
+      To: ann@bank.example
+      Subject: Seed regeneration: 1 lot due by 2029-01-07
+
+      As of 2027-01-07, these lots of yours are due for regrowing by 2029-01-07.
+
       Due         Lot    Accession  Species          Seeds left  Latest test  Notes
       2027-01-01  B-160  GB 160     Hordeum vulgare         199  -            never tested, too few seeds to test
 
@@ -644,14 +683,14 @@ test "a message with nothing to retest is laid out as without --retest" with sce
       * never tested: there's nothing to project from.
       * too few seeds to test: it's due when its test would have been.
       """
-    write_lots("B-160,GB 160,Hordeum vulgare,ann@bank.example,199", "")
-    expect preview("--retest 10") == told_to_ann("1 lot", text)
+    write_bank("B-160,GB 160,Hordeum vulgare,ann@bank.example,199", "")
+    expect preview("--retest 10") == printed(text)
   })
 }
 
 test "there may be nothing to regrow or to retest" with scenarios {
   with_bank(() => {
-    write_lots(
+    write_bank(
       "B-150,GB 150,Hordeum vulgare,ann@bank.example,1500",
       "B-150,2026-03-10,100,99,-18,5",
     )
@@ -704,7 +743,7 @@ test "a lot that can't spare a test has the same date whatever the horizon" with
       * too few seeds to test: it's due when its test would have been.
       * default slope (too few tests): projected at the species' usual decline.
       """
-    write_lots(lots, tests)
+    write_bank(lots, tests)
     expect preview("--retest 10") == printed(text)
     expect preview("--horizon 120 --retest 10") == printed(text.replace("2029-01-07", "2037-01-07"))
   })
@@ -757,7 +796,7 @@ test "a lot with fewer seeds than --min-seeds is due now, however well it germin
       A lot is due from the month in which its germination is projected below 85%.
       * low stock: its seed count is under 500.
       """
-    write_lots(lots, tests)
+    write_bank(lots, tests)
     expect preview("--min-seeds 500") == printed(text)
     expect preview() == CommandResult { stdout: "No lots are due by 2029-01-07.\n" }
 
@@ -807,6 +846,11 @@ test "a low lot's mark comes before those of its regrow date" with scenarios {
       B-216,2024-05-14,100,97,-18,5
       """
     text = """
+      To: ann@bank.example
+      Subject: Seed regeneration: 7 lots due by 2029-01-07
+
+      As of 2027-01-07, these lots of yours are due for regrowing by 2029-01-07.
+
       Due         Lot    Accession  Species          Seeds left  Latest test         Notes
       2020-09-01  B-215  GB 215     Hordeum vulgare       3,000  2026-10-12 41/50    below threshold, default slope (too few tests)
       2027-01-01  B-211  GB 211     Hordeum vulgare       1,200  2022-03-14 179/200  low stock
@@ -823,8 +867,8 @@ test "a low lot's mark comes before those of its regrow date" with scenarios {
       * default slope (too few tests): projected at the species' usual decline.
       * default slope (no decline): its tests are level or rising.
       """
-    write_lots(lots, tests)
-    expect preview("--min-seeds 1500") == told_to_ann("7 lots", text)
+    write_bank(lots, tests)
+    expect preview("--min-seeds 1500") == printed(text)
   })
 }
 
@@ -879,7 +923,7 @@ test "a low lot isn't retested" with scenarios {
       * low stock: its seed count is under 500.
       * default slope (too few tests): projected at the species' usual decline.
       """
-    write_lots(lots, tests)
+    write_bank(lots, tests)
     expect preview("--retest 10 --min-seeds 500") == printed(text)
   })
 }
@@ -896,6 +940,11 @@ test "a low lot whose regrow date has passed keeps that date" with scenarios {
       B-242,2026-10-12,50,41,-18,5
       """
     text = """
+      To: ann@bank.example
+      Subject: Seed regeneration: 3 lots due by 2029-01-07
+
+      As of 2027-01-07, these lots of yours are due for regrowing by 2029-01-07.
+
       Due         Lot    Accession  Species          Seeds left  Latest test         Notes
       2020-05-01  B-241  GB 241     Hordeum vulgare          12  2012-03-12 177/200  low stock, default slope (too few tests)
       2020-09-01  B-242  GB 242     Hordeum vulgare          12  2026-10-12 41/50    low stock, below threshold, default slope (too few tests)
@@ -907,8 +956,8 @@ test "a low lot whose regrow date has passed keeps that date" with scenarios {
       * never tested: there's nothing to project from.
       * default slope (too few tests): projected at the species' usual decline.
       """
-    write_lots(lots, tests)
-    expect preview("--min-seeds 1000000 {each("", "--retest 10")}") == told_to_ann("3 lots", text)
+    write_bank(lots, tests)
+    expect preview("--min-seeds 1000000 {each("", "--retest 10")}") == printed(text)
   })
 }
 
@@ -959,32 +1008,20 @@ test "no option may be given twice, even with the same value" with scenarios {
   })
 }
 
-// Replaces the bank by barley that loses 0.02 probits a year at -18 °C and 5%, and by lots of
-// Ann's with these counts of seeds, from L1 on.
-fn write_barley(seeds: [Int], tests: Str, cw: Str = "") {
-  var lots = List<Text>()
-  for at, count in seeds {
-    lots.push("L{at + 1},HV {at + 1},Hordeum vulgare,ann@bank.example,{count}")
-  }
-
-  species_row = "Hordeum vulgare,0.02,-18,5,{cw}\n"
-  write_file("species", "species,default_slope,temperature,moisture,cw\n" + species_row)
-  write_lots(lots.join("\n"), tests)
-}
-
 test "a cw of 0 is refused, and doesn't make damp storage harmless" with scenarios {
   with_bank(() => {
+    lots = "L1,HV 1,Hordeum vulgare,ann@bank.example,2400"
     damp = "L1,2024-06-01,100,95,-18,8"
-    write_barley([2400], damp, "6.5")
+    write_bank(lots, damp, "Hordeum vulgare,0.02,-18,5,6.5")
     expect preview().stdout.contains("2025-11-01  L1 ")
 
     since = checkpoint()
-    write_barley([2400], damp, "0")
+    write_bank(lots, damp, "Hordeum vulgare,0.02,-18,5,0")
     expect preview() == refused("regrow: species: line 2: cw must be 1.0 to 10.0\n")
     expect send() == preview()
     expect since.outgoing_calls("MAIL").is_empty()
 
-    write_barley([2400], "L1,2024-06-11,100,90,-18,8", "1")
+    write_bank(lots, "L1,2024-06-11,100,90,-18,8", "Hordeum vulgare,0.02,-18,5,1")
     expect preview("--horizon 120").stdout.contains("2032-02-01  L1 ")
   })
 }
@@ -993,20 +1030,31 @@ test "naming a file of tests twice changes nothing" with scenarios {
   with_bank(() => {
     expect preview("tests") == preview()
 
+    lots = "L1,HV 1,Hordeum vulgare,ann@bank.example,2400"
     text = """
+      To: ann@bank.example
+      Subject: Seed regeneration: 1 lot due by 2029-01-07
+
+      As of 2027-01-07, these lots of yours are due for regrowing by 2029-01-07.
+
       Due         Lot  Accession  Species          Seeds left  Latest test       Notes
       2027-06-01  L1   HV 1       Hordeum vulgare       2,400  1997-01-10 10/10  default slope (too few tests)
 
       A lot is due from the month in which its germination is projected below 85%.
       * default slope (too few tests): projected at the species' usual decline.
       """
-    write_barley([2400], "L1,1997-01-10,10,10,-18,5")
-    expect preview(each("", "tests")) == told_to_ann("1 lot", text)
+    write_bank(lots, "L1,1997-01-10,10,10,-18,5", barley_row)
+    expect preview(each("", "tests")) == printed(text)
   })
 }
 
 test "rows that are alike count as often as in the one file with the most" with scenarios {
   with_bank(() => {
+    lots = """
+      L1,HV 1,Hordeum vulgare,ann@bank.example,2400
+      L2,HV 2,Hordeum vulgare,ann@bank.example,2400
+      L3,HV 3,Hordeum vulgare,ann@bank.example,2400
+      """
     tests = """
       L1,1997-01-10,10,10,-18,5
       L1,1997-01-10,10,10,-18,5
@@ -1023,6 +1071,11 @@ test "rows that are alike count as often as in the one file with the most" with 
       L3,2026-06-11,100,88,-18,5
       """
     text = """
+      To: ann@bank.example
+      Subject: Seed regeneration: 3 lots due by 2047-01-07
+
+      As of 2027-01-07, these lots of yours are due for regrowing by 2047-01-07.
+
       Due         Lot  Accession  Species          Seeds left  Latest test        Notes
       2030-02-01  L3   HV 3       Hordeum vulgare       2,400  2026-06-11 88/100
       2041-04-01  L2   HV 2       Hordeum vulgare       2,400  2012-06-11 23/25   default slope (too few tests)
@@ -1031,14 +1084,20 @@ test "rows that are alike count as often as in the one file with the most" with 
       A lot is due from the month in which its germination is projected below 85%.
       * default slope (too few tests): projected at the species' usual decline.
       """
-    write_barley([2400, 2400, 2400], tests)
+    write_bank(lots, tests, barley_row)
     write_file("more", tests_header + more)
-    expect preview("more --horizon 240") == told_to_ann("3 lots", text, by: "2047-01-07")
+    expect preview("more --horizon 240") == printed(text)
   })
 }
 
 test "one pass doesn't outweigh a record of failures" with scenarios {
   with_bank(() => {
+    lots = """
+      L1,HV 1,Hordeum vulgare,ann@bank.example,2400
+      L2,HV 2,Hordeum vulgare,ann@bank.example,2400
+      L3,HV 3,Hordeum vulgare,ann@bank.example,2400
+      L4,HV 4,Hordeum vulgare,ann@bank.example,2400
+      """
     tests = """
       L1,2006-06-01,100,70,-18,5
       L1,2016-06-01,100,70,-18,5
@@ -1053,6 +1112,11 @@ test "one pass doesn't outweigh a record of failures" with scenarios {
       L4,2024-06-11,100,90,-18,8
       """
     text = """
+      To: ann@bank.example
+      Subject: Seed regeneration: 4 lots due by 2037-01-07
+
+      As of 2027-01-07, these lots of yours are due for regrowing by 2037-01-07.
+
       Due         Lot  Accession  Species          Seeds left  Latest test        Notes
       2026-06-01  L1   HV 1       Hordeum vulgare       2,400  2026-06-01 9/10    poor record
       2026-06-01  L2   HV 2       Hordeum vulgare       2,400  2026-06-04 88/100  poor record
@@ -1064,14 +1128,21 @@ test "one pass doesn't outweigh a record of failures" with scenarios {
       * default slope (no decline): its tests are level or rising.
       * poor record: its tests together still fall short.
       """
-    write_barley([2400, 2400, 2400, 2400], tests, cw: "1")
-    expect preview("--horizon 120") == told_to_ann("4 lots", text, by: "2037-01-07")
+    write_bank(lots, tests, "Hordeum vulgare,0.02,-18,5,1")
+    expect preview("--horizon 120") == printed(text)
     expect preview("--horizon 120 --retest 10") == preview("--horizon 120")
   })
 }
 
 test "a low early result doesn't hide a steep decline" with scenarios {
   with_bank(() => {
+    lots = """
+      L1,HV 1,Hordeum vulgare,ann@bank.example,2400
+      L2,HV 2,Hordeum vulgare,ann@bank.example,2400
+      L3,HV 3,Hordeum vulgare,ann@bank.example,2400
+      L4,HV 4,Hordeum vulgare,ann@bank.example,2400
+      L5,HV 5,Hordeum vulgare,ann@bank.example,2400
+      """
     tests = """
       L1,2005-06-01,100,70,-18,5
       L1,2015-06-01,100,99,-18,5
@@ -1094,6 +1165,11 @@ test "a low early result doesn't hide a steep decline" with scenarios {
       L5,2025-06-11,100,89,-18,5
       """
     text = """
+      To: ann@bank.example
+      Subject: Seed regeneration: 5 lots due by 2037-01-07
+
+      As of 2027-01-07, these lots of yours are due for regrowing by 2037-01-07.
+
       Due         Lot  Accession  Species          Seeds left  Latest test        Notes
       2015-09-01  L4   HV 4       Hordeum vulgare       2,400  2025-06-11 80/100  below threshold, default slope (no decline)
       2027-02-01  L1   HV 1       Hordeum vulgare       2,400  2025-06-01 89/100  since best test
@@ -1106,13 +1182,18 @@ test "a low early result doesn't hide a steep decline" with scenarios {
       * default slope (no decline): its tests are level or rising.
       * since best test: its earlier tests are left out.
       """
-    write_barley([2400, 2400, 2400, 2400, 2400], tests)
-    expect preview("--horizon 120") == told_to_ann("5 lots", text, by: "2037-01-07")
+    write_bank(lots, tests, barley_row)
+    expect preview("--horizon 120") == printed(text)
   })
 }
 
 test "a lot's next test follows the date that it has since its best" with scenarios {
   with_bank(() => {
+    lots = """
+      L1,HV 1,Hordeum vulgare,ann@bank.example,2400
+      L2,HV 2,Hordeum vulgare,ann@bank.example,2400
+      L3,HV 3,Hordeum vulgare,ann@bank.example,2400
+      """
     tests = """
       L1,2000-06-11,100,72,-18,5
       L1,2008-06-11,100,98,-18,5
@@ -1147,13 +1228,18 @@ test "a lot's next test follows the date that it has since its best" with scenar
       A test is due a third of the way to that month, but 12 to 120 months after the latest.
       * since best test: its earlier tests are left out.
       """
-    write_barley([2400, 2400, 2400], tests)
+    write_bank(lots, tests, barley_row)
     expect preview("--retest 10") == printed(text)
   })
 }
 
 test "a low lot has the marks for a poor record and for its best test" with scenarios {
   with_bank(() => {
+    lots = """
+      L1,HV 1,Hordeum vulgare,ann@bank.example,1200
+      L2,HV 2,Hordeum vulgare,ann@bank.example,900
+      L3,HV 3,Hordeum vulgare,ann@bank.example,900
+      """
     tests = """
       L1,2002-03-11,200,195,-18,5
       L1,2012-03-12,200,189,-18,5
@@ -1167,6 +1253,11 @@ test "a low lot has the marks for a poor record and for its best test" with scen
       L3,2026-06-01,10,9,-18,5
       """
     text = """
+      To: ann@bank.example
+      Subject: Seed regeneration: 3 lots due by 2029-01-07
+
+      As of 2027-01-07, these lots of yours are due for regrowing by 2029-01-07.
+
       Due         Lot  Accession  Species          Seeds left  Latest test         Notes
       2026-06-01  L3   HV 3       Hordeum vulgare         900  2026-06-01 9/10     low stock, poor record
       2026-07-01  L1   HV 1       Hordeum vulgare       1,200  2022-03-14 177/200  low stock
@@ -1177,13 +1268,14 @@ test "a low lot has the marks for a poor record and for its best test" with scen
       * poor record: its tests together still fall short.
       * since best test: its earlier tests are left out.
       """
-    write_barley([1200, 900, 900], tests)
-    expect preview("--min-seeds 1500") == told_to_ann("3 lots", text)
+    write_bank(lots, tests, barley_row)
+    expect preview("--min-seeds 1500") == printed(text)
   })
 }
 
 test "the tests since the best can have a poor record of their own" with scenarios {
   with_bank(() => {
+    lots = "L1,HV 1,Hordeum vulgare,ann@bank.example,2400"
     tests = """
       L1,1996-06-01,1000,300,-18,5
       L1,2006-06-01,10,10,-18,5
@@ -1192,6 +1284,11 @@ test "the tests since the best can have a poor record of their own" with scenari
       L1,2026-06-01,100,86,-18,5
       """
     text = """
+      To: ann@bank.example
+      Subject: Seed regeneration: 1 lot due by 2029-01-07
+
+      As of 2027-01-07, these lots of yours are due for regrowing by 2029-01-07.
+
       Due         Lot  Accession  Species          Seeds left  Latest test        Notes
       2026-06-01  L1   HV 1       Hordeum vulgare       2,400  2026-06-01 86/100  poor record, since best test
 
@@ -1199,7 +1296,7 @@ test "the tests since the best can have a poor record of their own" with scenari
       * poor record: its tests together still fall short.
       * since best test: its earlier tests are left out.
       """
-    write_barley([2400], tests)
-    expect preview() == told_to_ann("1 lot", text)
+    write_bank(lots, tests, barley_row)
+    expect preview() == printed(text)
   })
 }
