@@ -124,3 +124,60 @@ test "rows that are alike count as often as in the one file with the most" with 
     expect preview("more --horizon 240") == printed(text)
   })
 }
+
+test "a spreadsheet's exports are read, and curators come in the order of the lots file"
+    with scenarios {
+  with_bank(() => {
+    species = "Moisture,Temperature,Default_Slope,Species\r\n5,-18,0.02,Hordeum vulgare\r\n"
+    lots = "\u{feff}Shelf, Curator ,Lot,Accession,Species,Seeds_Remaining\r\n"
+      + "\"4, top\",Ben@Bank.Example, L1 ,GB 1,hordeum VULGARE,2400\r\n"
+      + ",,,,,\r\n"
+      + "5,ana@bank.example,L2,GB 2,Hordeum vulgare,900\r\n"
+      + "6,ben@bank.example,L3,GB 3,Hordeum vulgare,640\r\n"
+    tests = "Date,Lot,Germinated,Sown,Moisture,Temperature,Remarks\r\n"
+      + "2026-03-16,L3,81,100,5.0,-18.0,\"mould, on two dishes\"\r\n"
+      + "2019-04-15,L1,88,100,5,-18,\r\n"
+    text = """
+      To: ben@bank.example
+      Subject: Seed regeneration: 2 lots due by 2029-01-07
+
+      As of 2027-01-07, these lots of yours are due for regrowing by 2029-01-07.
+
+      Due         Lot  Accession  Species          Seeds left  Latest test        Notes
+      2018-04-01  L3   GB 3       Hordeum vulgare         640  2026-03-16 81/100  below threshold, default slope (too few tests)
+      2026-03-01  L1   GB 1       Hordeum vulgare       2,400  2019-04-15 88/100  default slope (too few tests)
+
+      A lot is due from the month in which its germination is projected below 85%.
+      * below threshold: the latest test fell short.
+      * default slope (too few tests): projected at the species' usual decline.
+
+      To: ana@bank.example
+      Subject: Seed regeneration: 1 lot due by 2029-01-07
+
+      As of 2027-01-07, these lots of yours are due for regrowing by 2029-01-07.
+
+      Due         Lot  Accession  Species          Seeds left  Latest test  Notes
+      2027-01-01  L2   GB 2       Hordeum vulgare         900  -            never tested
+
+      A lot is due from the month in which its germination is projected below 85%.
+      * never tested: there's nothing to project from.
+      """
+    write_file("species", species)
+    write_file("lots", lots)
+    write_file("tests", tests)
+    expect preview() == printed(text)
+  })
+}
+
+test "a test may be dated today, but not tomorrow" with scenarios {
+  with_bank(() => {
+    lots = "L1,GB 1,Hordeum vulgare,ana@bank.example,2400"
+    tests = """
+      L1,2027-01-07,100,80,-18,5
+      L1,2027-01-08,100,95,-18,5
+      """
+    write_bank(lots, tests, barley_row)
+    expect preview()
+      == refused("regrow: tests: line 3: the test's date, 2027-01-08, is in the future\n")
+  })
+}

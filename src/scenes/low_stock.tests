@@ -253,3 +253,71 @@ test "a low lot isn't retested" with scenarios {
     expect preview("--retest 10 --min-seeds 500") == printed(text)
   })
 }
+
+test "with --retest too, a message gives all nine marks in their order" with scenarios {
+  with_bank(() => {
+    lots = """
+      L1,GB 1,Hordeum vulgare,ana@bank.example,150
+      L2,GB 2,Hordeum vulgare,ana@bank.example,150
+      L3,GB 3,Hordeum vulgare,ana@bank.example,40
+      L4,GB 4,Hordeum vulgare,ana@bank.example,150
+      L5,GB 5,Hordeum vulgare,ana@bank.example,2400
+      L6,GB 6,Hordeum vulgare,ana@bank.example,500
+      L7,GB 7,Hordeum vulgare,ana@bank.example,40
+      """
+    tests = """
+      L1,2005-06-01,100,70,-18,5
+      L1,2015-06-01,100,99,-18,5
+      L1,2020-06-01,100,96,-18,5
+      L1,2025-06-01,100,89,-18,5
+      L2,2006-06-01,100,70,-18,5
+      L2,2016-06-01,100,70,-18,5
+      L2,2026-06-01,10,9,-18,5
+      L3,2026-10-12,50,41,-18,5
+      L5,2005-03-10,200,177,-18,5
+      L5,2015-03-10,200,176,-18,5
+      L5,2025-03-10,200,176,-18,5
+      L6,2005-03-10,200,176,-18,5
+      L6,2015-03-10,200,176,-18,5
+      L6,2025-03-10,200,176,-18,5
+      L7,1996-06-01,1000,300,-18,5
+      L7,2006-06-01,10,10,-18,5
+      L7,2010-06-01,100,70,-18,5
+      L7,2016-06-01,100,70,-18,5
+      L7,2026-06-01,100,86,-18,5
+      """
+    text = """
+      To: ana@bank.example
+      Subject: Seed regeneration: 5 lots due and 2 lots to retest by 2029-01-07
+
+      As of 2027-01-07, these lots of yours are due for regrowing by 2029-01-07.
+
+      Due         Lot  Accession  Species          Seeds left  Latest test        Notes
+      2020-09-01  L3   GB 3       Hordeum vulgare          40  2026-10-12 41/50   low stock, below threshold, default slope (too few tests)
+      2026-06-01  L1   GB 1       Hordeum vulgare         150  2025-06-01 89/100  too few seeds to test, since best test
+      2026-06-01  L2   GB 2       Hordeum vulgare         150  2026-06-01 9/10    poor record
+      2026-06-01  L7   GB 7       Hordeum vulgare          40  2026-06-01 86/100  low stock, poor record, since best test
+      2027-01-01  L4   GB 4       Hordeum vulgare         150  -                  never tested, too few seeds to test
+
+      As of 2027-01-07, these lots of yours are due for a germination test by 2029-01-07.
+
+      Test due    Lot  Accession  Species          Seeds left  Sow  Latest test         Regrow      Notes
+      2027-06-01  L5   GB 5       Hordeum vulgare       2,400  100  2025-03-10 176/200  2032-02-01  default slope (slow fit)
+      2027-06-01  L6   GB 6       Hordeum vulgare         500   50  2025-03-10 176/200  2032-02-01  default slope (no decline)
+
+      A lot is due from the month in which its germination is projected below 85%.
+      A test is due a third of the way to that month, but 12 to 60 months after the latest.
+      * low stock: its seed count is under 100.
+      * below threshold: the latest test fell short.
+      * never tested: there's nothing to project from.
+      * too few seeds to test: it's due when its test would have been.
+      * default slope (too few tests): projected at the species' usual decline.
+      * default slope (no decline): its tests are level or rising.
+      * default slope (slow fit): its own tests would give it longer.
+      * poor record: its tests together still fall short.
+      * since best test: its earlier tests are left out.
+      """
+    write_bank(lots, tests, barley_row)
+    expect preview("--retest 5 --min-seeds 100") == printed(text)
+  })
+}

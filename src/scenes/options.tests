@@ -1,7 +1,7 @@
 // Scenes of the options: what they choose, and which are refused.
 import time
 import server/scenarios { CommandResult, checkpoint, run_command, write_file }
-import ../main { preview, refused, send, tests_header, with_bank }
+import ../main { barley_row, preview, refused, send, tests_header, with_bank, write_bank }
 
 test "the horizon and the threshold decide what's due" with scenarios {
   with_bank(() => {
@@ -89,5 +89,12 @@ test "no option may be given twice, even with the same value" with scenarios {
       expect run_command("{once} {option}") == refusal
       expect run_command("{option.replace(" ", "=")} {once}") == refusal
     }
+  })
+}
+
+test "a second --dry-run is refused, and no message is printed" with scenarios {
+  with_bank(() => {
+    write_bank("L1,GB 1,Hordeum vulgare,ana@bank.example,2400", "", barley_row)
+    expect preview("--dry-run") == refused("regrow: --dry-run was given twice (see --help)\n")
   })
 }

@@ -1,6 +1,6 @@
 // Scenes of the rules that give a lot its regrow date and its marks.
-import server/scenarios { CommandResult, write_file }
-import ../main { barley_row, preview, printed, tests_header, with_bank, write_bank }
+import server/scenarios { CommandResult, run_command, write_file }
+import ../main { bank_arguments, barley_row, preview, printed, tests_header, with_bank, write_bank }
 
 test "four tests on two dates are too few, and a third date is enough" with scenarios {
   with_bank(() => {
@@ -296,5 +296,126 @@ test "the tests since the best can have a poor record of their own" with scenari
       """
     write_bank(lots, tests, barley_row)
     expect preview() == printed(text)
+  })
+}
+
+test "storage counts as no colder than -20 °C, and a date's harshest counts" with scenarios {
+  with_bank(() => {
+    lots = """
+      L1,GB 1,Hordeum vulgare,ana@bank.example,2400
+      L2,GB 2,Hordeum vulgare,ana@bank.example,2400
+      L3,GB 3,Hordeum vulgare,ana@bank.example,2400
+      L4,GB 4,Hordeum vulgare,ana@bank.example,2400
+      L5,GB 5,Hordeum vulgare,ana@bank.example,2400
+      """
+    tests = """
+      L1,2020-06-15,100,88,-196,5
+      L2,2020-06-15,100,88,-20,5
+      L3,2020-06-15,100,88,-18,5
+      L4,2020-06-15,50,46,-18,5
+      L4,2020-06-15,50,44,4,5
+      L5,2000-06-15,100,98,-18,5
+      L5,2010-06-15,100,96,-18,5
+      L5,2020-06-15,100,90,-18,6
+      """
+    text = """
+      To: ana@bank.example
+      Subject: Seed regeneration: 5 lots due by 2037-01-07
+
+      As of 2027-01-07, these lots of yours are due for regrowing by 2037-01-07.
+
+      Due         Lot  Accession  Species          Seeds left  Latest test        Notes
+      2023-09-01  L4   GB 4       Hordeum vulgare       2,400  2020-06-15 44/50   default slope (too few tests)
+      2025-01-01  L5   GB 5       Hordeum vulgare       2,400  2020-06-15 90/100
+      2027-05-01  L3   GB 3       Hordeum vulgare       2,400  2020-06-15 88/100  default slope (too few tests)
+      2027-11-01  L1   GB 1       Hordeum vulgare       2,400  2020-06-15 88/100  default slope (too few tests)
+      2027-11-01  L2   GB 2       Hordeum vulgare       2,400  2020-06-15 88/100  default slope (too few tests)
+
+      A lot is due from the month in which its germination is projected below 85%.
+      * default slope (too few tests): projected at the species' usual decline.
+      """
+    write_bank(lots, tests, barley_row)
+    expect preview("--horizon 120") == printed(text)
+  })
+}
+
+test "results of 0% and 100% still give a date" with scenarios {
+  with_bank(() => {
+    lots = """
+      L1,GB 1,Hordeum vulgare,ana@bank.example,2400
+      L2,GB 2,Hordeum vulgare,ana@bank.example,2400
+      L3,GB 3,Hordeum vulgare,ana@bank.example,2400
+      L4,GB 4,Hordeum vulgare,ana@bank.example,2400
+      """
+    tests = """
+      L1,2004-06-15,100,100,-18,5
+      L1,2014-06-15,100,100,-18,5
+      L1,2024-06-15,100,92,-18,5
+      L2,2004-06-15,100,100,-18,5
+      L2,2014-06-15,50,50,-18,5
+      L2,2024-06-15,25,25,-18,5
+      L3,2026-06-01,3,3,-18,5
+      L4,2004-06-15,100,98,-18,5
+      L4,2014-06-15,100,55,-18,5
+      L4,2024-06-15,100,0,-18,5
+      """
+    text = """
+      To: ana@bank.example
+      Subject: Seed regeneration: 4 lots due by 2077-01-07
+
+      As of 2027-01-07, these lots of yours are due for regrowing by 2077-01-07.
+
+      Due         Lot  Accession  Species          Seeds left  Latest test        Notes
+      2010-02-01  L4   GB 4       Hordeum vulgare       2,400  2024-06-15 0/100   below threshold
+      2022-12-01  L3   GB 3       Hordeum vulgare       2,400  2026-06-01 3/3     default slope (too few tests)
+      2029-10-01  L1   GB 1       Hordeum vulgare       2,400  2024-06-15 92/100
+      2075-04-01  L2   GB 2       Hordeum vulgare       2,400  2024-06-15 25/25   default slope (no decline)
+
+      A lot is due from the month in which its germination is projected below 85%.
+      * below threshold: the latest test fell short.
+      * default slope (too few tests): projected at the species' usual decline.
+      * default slope (no decline): its tests are level or rising.
+      """
+    write_bank(lots, tests, barley_row)
+    expect preview("--horizon 600") == printed(text)
+  })
+}
+
+test "a fit at the threshold isn't a poor record, and a horizon can end on a leap day"
+    with scenarios {
+  with_bank(() => {
+    lots = """
+      L1,GB 1,Hordeum vulgare,ana@bank.example,2400
+      L2,GB 2,Hordeum vulgare,ana@bank.example,2400
+      L3,GB 3,Hordeum vulgare,ana@bank.example,2400
+      L4,GB 4,Hordeum vulgare,ana@bank.example,2400
+      """
+    tests = """
+      L1,2018-06-15,100,87,-18,5
+      L1,2022-06-15,100,81,-18,5
+      L1,2026-06-15,100,87,-18,5
+      L2,2018-06-15,100,87,-18,5
+      L2,2022-06-15,100,80,-18,5
+      L2,2026-06-15,100,87,-18,5
+      L3,2025-12-05,100,86,-18,5
+      L4,2026-01-05,100,86,-18,5
+      """
+    text = """
+      To: ana@bank.example
+      Subject: Seed regeneration: 2 lots due by 2028-02-29
+
+      As of 2027-01-31, these lots of yours are due for regrowing by 2028-02-29.
+
+      Due         Lot  Accession  Species          Seeds left  Latest test        Notes
+      2026-06-01  L2   GB 2       Hordeum vulgare       2,400  2026-06-15 87/100  poor record
+      2028-02-01  L3   GB 3       Hordeum vulgare       2,400  2025-12-05 86/100  default slope (too few tests)
+
+      A lot is due from the month in which its germination is projected below 85%.
+      * default slope (too few tests): projected at the species' usual decline.
+      * poor record: its tests together still fall short.
+      """
+    write_bank(lots, tests, barley_row)
+    arguments = bank_arguments.replace("2027-01-07", "2027-01-31")
+    expect run_command("{arguments} --dry-run --horizon 13") == printed(text)
   })
 }

@@ -372,3 +372,41 @@ test "there may be nothing to regrow or to retest" with scenarios {
     expect preview("--retest 40") == CommandResult { stdout: "No lots are due by 2029-01-07.\n" }
   })
 }
+
+test "a regrow date outside the calendar is shown as the nearer end of it" with scenarios {
+  with_bank(() => {
+    lots = """
+      L1,GB 1,Nelumbo nucifera,ana@bank.example,2400
+      L2,GB 2,Nelumbo nucifera,ana@bank.example,2400
+      L3,GB 3,Nelumbo nucifera,ana@bank.example,150
+      """
+    tests = """
+      L1,2016-06-15,100,99,-18,5
+      L2,2026-06-15,100,70,-18,5
+      L3,2016-06-15,100,99,-18,5
+      """
+    text = """
+      To: ana@bank.example
+      Subject: Seed regeneration: 2 lots due and 1 lot to retest by 2029-01-07
+
+      As of 2027-01-07, these lots of yours are due for regrowing by 2029-01-07.
+
+      Due         Lot  Accession  Species           Seeds left  Latest test        Notes
+      0000-01-01  L2   GB 2       Nelumbo nucifera       2,400  2026-06-15 70/100  below threshold, default slope (too few tests)
+      2026-06-01  L3   GB 3       Nelumbo nucifera         150  2016-06-15 99/100  too few seeds to test, default slope (too few tests)
+
+      As of 2027-01-07, these lots of yours are due for a germination test by 2029-01-07.
+
+      Test due    Lot  Accession  Species           Seeds left  Sow  Latest test        Regrow      Notes
+      2026-06-01  L1   GB 1       Nelumbo nucifera       2,400  100  2016-06-15 99/100  9999-12-01  default slope (too few tests)
+
+      A lot is due from the month in which its germination is projected below 85%.
+      A test is due a third of the way to that month, but 12 to 120 months after the latest.
+      * below threshold: the latest test fell short.
+      * too few seeds to test: it's due when its test would have been.
+      * default slope (too few tests): projected at the species' usual decline.
+      """
+    write_bank(lots, tests, "Nelumbo nucifera,0.0001,-18,5,")
+    expect preview("--retest 10") == printed(text)
+  })
+}
