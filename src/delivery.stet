@@ -2,9 +2,9 @@
 import settings
 import smtp { Address, Mail, Mailbox }
 import server/mail
-import ./flagging { Policy }
 import ./letter
 import ./messages { Message }
+import ./policy { Policy }
 
 // `unconfirmed` means that the relay had the whole mail, and then never said whether it took it.
 pub type Outcome = sent | not_sent(reason: Text) | unconfirmed

@@ -1,23 +1,15 @@
 // Decides whether a lot is due for regrowing, and by which month.
 part proofs/flagging
 
-import time { Date, DayNumber }
+import time { Date }
 import ./best_date { best_date, best_date_stays_the_best, since_best }
-import ./lots { Lot, Test, Threshold }
-import ./projection { Basis, Projection, has_three_dates, project }
-
-pub type GapYears = Int where 1 <= it <= 40
-pub type MinSeeds = Int where 1 <= it <= 1_000_000
-
-// `horizon_end` is the last day of the planning horizon. `retest` is the longest gap between tests,
-// or none if no tests are asked for. A lot with fewer seeds than `min_seeds` is low.
-pub data Policy {
-  today: Date,
-  horizon_end: Date,
-  threshold: Threshold,
-  retest: GapYears? = none,
-  min_seeds: MinSeeds? = none,
+import ./latest_tests {
+  better_test_passes, has_failed_latest_test, is_below, is_latest, latest_test, without_history,
 }
+import ./lots { Lot, Test, Threshold }
+import ./months { day_after_month, day_of, first_day, is_by_month_of, last_day, month_of }
+import ./policy { Policy }
+import ./projection { Basis, Projection, has_three_dates, project }
 
 // The tests that a date was projected from.
 pub type Span = all_tests | since_best
@@ -35,88 +27,6 @@ pub type Task =
 pub data Reminder { lot: Lot, due: Date, evidence: Evidence, task: Task = :regrow }
 
 pub fn Reminder.is_for_test(self) -> Bool { @task is :retest(_, _) }
-
-// The days of 0000-01-01 and 9999-12-31, between which a Date lies.
-const first_day = -719_528
-const last_day = 2_932_896
-
-// Returns the day on which `crossing` falls, or the nearest end of the calendar.
-fn day_of(crossing: F64) -> DayNumber {
-  require not crossing.is_nan()
-
-  claim result == first_day or F64(result) <= crossing
-  claim if F64(first_day) <= crossing <= F64(last_day) { F64(result) == crossing.floor() }
-  claim every day: DayNumber {
-    if crossing <= F64(day) { result <= day }
-  }
-
-  claim every day: DayNumber {
-    if day > first_day { (result < day) == (crossing.floor() < F64(day)) }
-  }
-
-  crossing.floor().to_int_clamped(first_day, last_day)
-}
-
-// Returns the first of the month that has this day.
-fn month_of(day: DayNumber) -> Date {
-  claim result.day == 1
-  claim 0 <= day - result.day_number() < time.days_in_month(result.year, result.month)
-  claim every date: Date { (result <= date) == (day < day_after_month(date)) } by {
-    time.epoch_day_is_monotonic(result, date)
-    time.epoch_day_is_monotonic(date, result)
-  }
-
-  Date.from_day_number(day).with_day(1)
-}
-
-pub fn is_below(test: Test, threshold: Threshold) -> Bool {
-  test.germinated * 100 < threshold * test.sown
-}
-
-// Returns the latest test. Of several on that date, it's the one that germinated worst.
-fn latest_test(tests: [Test]) -> Test? {
-  claim (result is none) == tests.is_empty()
-  claim if result is some(latest) {
-    tests.has(latest) and every test in tests { not supersedes(test, latest) }
-  }
-
-  var latest = try tests.first()
-  for test in tests {
-    if supersedes(test, latest) { latest = test }
-  }
-
-  latest
-}
-
-fn supersedes(test: Test, other: Test) -> Bool {
-  if test.date != other.date { return test.date > other.date }
-  test.germinated * other.sown < other.germinated * test.sown
-}
-
-proof fn better_test_passes(test: Test, worst: Test, threshold: Threshold) {
-  claim if test.date == worst.date and not supersedes(test, worst) and is_below(test, threshold) {
-    is_below(worst, threshold)
-  }
-}
-
-pub spec fn is_latest(test: Test, lot: Lot) -> Bool {
-  every other in lot.tests { other.date <= test.date }
-}
-
-// Whether one of the tests on the lot's latest date fell short of the threshold.
-pub spec fn has_failed_latest_test(lot: Lot, threshold: Threshold) -> Bool {
-  any test in lot.tests {
-    100 * test.germinated < threshold * test.sown and is_latest(test, lot)
-  }
-}
-
-// Returns the lot as it would be if the tests of its latest date were its only ones.
-pub fn without_history(lot: Lot) -> Lot {
-  claim identical(result, Lot { ..lot, tests: lot.tests.filter(test => is_latest(test, lot)) })
-
-  last = lot.tests.map(test => test.date).max()
-  Lot { ..lot, tests: lot.tests.filter(test => test.date == last) }
-}
 
 // A fit is found by a search, which can miss an exact tie by a minute or so.
 const tie_days = 0.002
@@ -173,17 +83,6 @@ pub spec fn needs_regrowing(lot: Lot, policy: Policy) -> Bool {
   lot.tests.is_empty()
     or has_failed_latest_test(lot, policy.threshold)
     or project(lot, policy.threshold).crossing <= F64(policy.horizon_end.day_number())
-}
-
-// The day after the month that has this date.
-spec fn day_after_month(date: Date) -> Int {
-  date.day_number() - date.day + time.days_in_month(date.year, date.month) + 1
-}
-
-// Whether `crossing` is in the month of `date` or before it. The calendar's last month stands for
-// all later time too.
-pub spec fn is_by_month_of(crossing: F64, date: Date) -> Bool {
-  day_after_month(date) > last_day or crossing.floor() < F64(day_after_month(date))
 }
 
 // Whether the lot's fit is below the threshold on its latest date, though the tests of that date

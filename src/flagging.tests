@@ -1,19 +1,10 @@
 import ./lots { Species }
-import ./samples { barley, cold, date, tested }
+import ./samples { barley, cold, date, day, tested }
 import ./storage { Conditions }
-
-fn day(text: Str) -> F64 { F64(date(text).day_number()) }
-fn rounded(crossing: F64) -> Date { month_of(day_of(crossing)) }
-
-expect rounded(day("2030-03-01")) == date("2030-03-01")
-expect rounded(day("2030-03-01") - 0.001) == date("2030-02-01")
-expect rounded(day("2030-03-31") + 0.999) == date("2030-03-01")
-expect rounded(-0.5) == date("1969-12-01")
-expect rounded(F64.infinity()) == date("9999-12-01")
-expect rounded(-F64.infinity()) == date("0000-01-01")
 
 fn due(take tests: List<Test>, horizon_end: Str = "2029-01-07") -> Date? {
   policy = Policy { today: date("2027-01-07"), horizon_end: date(horizon_end), threshold: 85 }
+
   flag(barley(tests), policy)?.due
 }
 

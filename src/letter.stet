@@ -3,12 +3,12 @@ part proofs/letter
 
 import unicode
 import ./best_date { since_best }
-import ./flagging {
-  Policy, Reminder, flag, has_failed_latest_test, has_poor_record, is_below, is_by_month_of,
-  is_cut_short, is_earlier_since_best,
-}
+import ./flagging { Reminder, flag, has_poor_record, is_cut_short, is_earlier_since_best }
+import ./latest_tests { has_failed_latest_test, is_below }
 import ./lots { Lot }
 import ./messages { Message }
+import ./months { is_by_month_of }
+import ./policy { Policy }
 import ./projection { has_three_dates, project }
 import ./schedule { eventual_regrowing, is_low, min_gap_months, remind }
 

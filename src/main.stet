@@ -6,11 +6,11 @@ import time { Date }
 import zone
 import server/mail
 import ./delivery { Mailer, carries }
-import ./flagging { GapYears, MinSeeds, Policy }
 import ./inventory { BadFile, Inventory }
 import ./letter
 import ./lots { Lot, Threshold }
 import ./messages { Message }
+import ./policy { GapYears, MinSeeds, Policy }
 
 claim never uses network except [mail.send]
 claim never uses mail.send except [run]
@@ -20,18 +20,19 @@ type TestFiles = List<cli.File> where it.size > 0, "is required"
 
 // Emails each curator the seed lots that are due for regrowing, or for a test.
 data Options {
-  species: cli.File,  // CSV of each species' default slope
-  lots: cli.File,  // CSV of the lots and their curators
-  tests: TestFiles,  // CSV of germination tests
+  species: cli.File,          // CSV of each species' default slope
+  lots: cli.File,             // CSV of the lots and their curators
+  tests: TestFiles,           // CSV of germination tests
   threshold: Threshold = 85,  // the germination below which a lot is regrown
-  horizon: Months = 24,  // how far ahead to plan
-  retest: GapYears?,  // also list the lots to test, with this as the longest gap between tests
+  horizon: Months = 24,       // how far ahead to plan
+  // also list the lots to test, with this as the longest gap between tests
+  retest: GapYears?,
   min_seeds: MinSeeds?,  // also regrow the lots that have fewer seeds left than this
-  today: Date?,  // plan as of this date
-  sender: Text?,  // who the mail is from. It goes through the relay at $SMTP, a HOST:PORT
-  only: Text?,  // write to this curator alone, as after a failure
-  no_tls: Bool,  // for a relay on this machine that has no TLS
-  dry_run: Bool,  // print the messages, and send nothing
+  today: Date?,          // plan as of this date
+  sender: Text?,         // who the mail is from. It goes through the relay at $SMTP, a HOST:PORT
+  only: Text?,           // write to this curator alone, as after a failure
+  no_tls: Bool,          // for a relay on this machine that has no TLS
+  dry_run: Bool,         // print the messages, and send nothing
 }
 
 Options is cli.Cli {

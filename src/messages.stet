@@ -1,6 +1,7 @@
 // Shares the flagged lots out among their curators.
-import ./flagging { Policy, Reminder, is_due, needs_regrowing }
+import ./flagging { Reminder, is_due, needs_regrowing }
 import ./lots { Lot }
+import ./policy { Policy }
 import ./schedule { remind }
 
 pub data Message { curator: Text, reminders: List<Reminder> }

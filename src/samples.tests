@@ -7,6 +7,9 @@ pub const cold = Conditions { temperature: -20.0, moisture: 5.0 }
 
 pub fn date(text: Str) -> Date { Date.parse(text) else panic("that's a date") }
 
+// Returns the date as a crossing is given, in days since 1970.
+pub fn day(text: Str) -> F64 { F64(date(text).day_number()) }
+
 // Returns a test of 100 seeds.
 pub fn tested(on: Str, germinated: Germinated, conditions: Conditions = cold) -> Test {
   Test { date: date(on), sown: 100, germinated, conditions }

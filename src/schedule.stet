@@ -3,11 +3,10 @@ part proofs/schedule
 
 import time { Date }
 import ./best_date { best_date, since_best }
-import ./flagging {
-  GapYears, Policy, Reminder, Task, flag, has_failed_latest_test, is_latest, is_projected_again,
-  without_history,
-}
+import ./flagging { Reminder, Task, flag, is_projected_again }
+import ./latest_tests { has_failed_latest_test, is_latest, without_history }
 import ./lots { Lot }
+import ./policy { GapYears, Policy }
 import ./projection { project }
 
 pub const min_gap_months = 12
