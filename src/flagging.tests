@@ -1,11 +1,9 @@
 import ./lots { Species }
-import ./samples { barley, cold, date, day, tested }
+import ./samples { barley, cold, date, day, tested, usual_policy }
 import ./storage { Conditions }
 
 fn due(take tests: List<Test>, horizon_end: Str = "2029-01-07") -> Date? {
-  policy = Policy { today: date("2027-01-07"), horizon_end: date(horizon_end), threshold: 85 }
-
-  flag(barley(tests), policy)?.due
+  flag(barley(tests), Policy { ..usual_policy, horizon_end: date(horizon_end) })?.due
 }
 
 // The crossing is 12.168 years later, on 2032-03-17.
@@ -102,7 +100,7 @@ test "no history makes a lot that passes due later than its latest tests alone w
 }
 
 fn outcome(take tests: List<Test>, threshold: Threshold = 85) -> (Date, Basis) {
-  policy = Policy { today: date("2027-01-07"), horizon_end: date("9999-12-31"), threshold }
+  policy = Policy { ..usual_policy, horizon_end: date("9999-12-31"), threshold }
   reminder = flag(barley(tests), policy) else panic("this horizon takes in every lot")
   :tested(_, basis, _) = reminder.evidence else panic("the lot has tests")
   (reminder.due, basis)

@@ -1,8 +1,7 @@
-import ./samples { barley, date, tested }
+import ./samples { barley, tested, usual_policy }
 
 fn summary(lots: [Lot]) -> List<Text> {
-  policy = Policy { today: date("2027-01-07"), horizon_end: date("2029-01-07"), threshold: 85 }
-  plan(lots, policy).map(message => {
+  plan(lots, usual_policy).map(message => {
     "{message.curator}: {message.reminders.map(reminder => reminder.lot.id).join(" ")}"
   })
 }

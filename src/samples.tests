@@ -1,9 +1,17 @@
-// Lots and tests for the other modules' tests to use.
+// Lots, tests and a policy for the other modules' tests to use.
 import time { Date }
 import ./lots { Germinated, Lot, Species, Test }
+import ./policy { Policy }
 import ./storage { Conditions }
 
 pub const cold = Conditions { temperature: -20.0, moisture: 5.0 }
+
+// The default options, as of 2027-01-07.
+pub const usual_policy = Policy {
+  today: date("2027-01-07"),
+  horizon_end: date("2029-01-07"),
+  threshold: 85,
+}
 
 pub fn date(text: Str) -> Date { Date.parse(text) else panic("that's a date") }
 

@@ -1,7 +1,7 @@
 import ./flagging { Evidence }
 import ./lots { Test }
 import ./probit { Sample }
-import ./samples { barley, cold, date, tested }
+import ./samples { barley, cold, date, tested, usual_policy }
 import ./storage { Conditions }
 
 fn next_after(latest: Str, regrow_date: Str, longest_gap: GapYears = 10) -> Date? {
@@ -20,13 +20,7 @@ expect next_after("2020-01-31", "9999-12-01", 40) == date("2060-01-01")
 expect next_after("9999-01-01", "9999-12-01") is none
 
 fn reminded(take tests: List<Test>, seeds: Size, horizon_end: Str = "2029-01-07") -> (Date, Task)? {
-  policy = Policy {
-    today: date("2027-01-07"),
-    horizon_end: date(horizon_end),
-    threshold: 85,
-    retest: 10,
-  }
-
+  policy = Policy { ..usual_policy, horizon_end: date(horizon_end), retest: 10 }
   reminder = try remind(Lot { ..barley(tests), seeds_remaining: seeds }, policy)
   (reminder.due, reminder.task)
 }
@@ -70,13 +64,7 @@ test "a lot's regrow date counts unless its test's is strictly the earlier" {
 test "a lot that outlasts the calendar is still tested" {
   var lot = barley([tested("2017-01-15", 95)])
   lot.species.default_slope = 1e-9
-  policy = Policy {
-    today: date("2027-01-07"),
-    horizon_end: date("2027-01-07"),
-    threshold: 85,
-    retest: 10,
-  }
-
+  policy = Policy { ..usual_policy, horizon_end: usual_policy.today, retest: 10 }
   expect remind(lot, policy)?.task == Task.retest(100, date("9999-12-01"))
 }
 
@@ -92,13 +80,7 @@ fn declining_tests() -> List<Test> {
 }
 
 test "earlier tests don't put off the regrowing of a lot that can't spare a test" {
-  policy = Policy {
-    today: date("2027-01-07"),
-    horizon_end: date("2029-01-07"),
-    threshold: 85,
-    retest: 10,
-  }
-
+  policy = Policy { ..usual_policy, retest: 10 }
   var lot = Lot { ..barley(declining_tests()), seeds_remaining: 199 }
   lot.species.default_slope = 0.02
   expect remind(Lot { ..lot, tests: [lot.tests[2]] }, policy)?.due == date("2023-10-01")
@@ -113,13 +95,7 @@ test "earlier tests don't put off the regrowing of a lot that can't spare a test
 }
 
 fn due_when_low(take tests: List<Test>) -> Date? {
-  policy = Policy {
-    today: date("2027-01-07"),
-    horizon_end: date("2029-01-07"),
-    threshold: 85,
-    min_seeds: 1201,
-  }
-
+  policy = Policy { ..usual_policy, min_seeds: 1201 }
   remind(barley(tests), policy)?.due
 }
 
