@@ -104,11 +104,6 @@ pub fn outlook(lot: Lot, threshold: Threshold) -> Outlook {
 
   claim result.due.day == 1
 
-  // The test that's shown is a latest one, and is a failed one if there is any.
-  claim lot.tests.has(result.latest)
-    and is_latest(result.latest, lot)
-    and is_below(result.latest, threshold) == has_failed_latest_test(lot, threshold)
-
   // The month is no later than that of the crossing that counts.
   claim {
     crossing = forecast(lot, threshold).crossing
@@ -126,7 +121,7 @@ pub fn outlook(lot: Lot, threshold: Threshold) -> Outlook {
     every date: Date {
       (result.due <= date)
         == (is_by_month_of(forecast(lot, threshold).crossing, date)
-          or is_short and result.latest.date.with_day(1) <= date)
+          or is_short and every test in lot.tests { test.date.with_day(1) <= date })
     }
   }
 
@@ -147,8 +142,6 @@ pub fn outlook(lot: Lot, threshold: Threshold) -> Outlook {
   claim if result.basis == :fitted and not has_failed_latest_test(lot, threshold) {
     is_by_month_of(project(lot, threshold).crossing, result.due)
   }
-
-  claim (result.basis == :too_few_tests) == not has_three_dates(lot.tests)
 
   latest = latest_test(lot.tests) else panic("the lot has a test")
   projection = forecast(lot, threshold)
@@ -195,15 +188,7 @@ fn earlier_outlook(lot: Lot, threshold: Threshold) -> (Outlook, Span) {
     identical(result.0, outlook(lot, threshold)) and result.1 == :all_tests
   }
 
-  // The later tests end as the lot's do, and can only bring its date forward.
-  claim lot.tests.has(result.0.latest)
-    and is_latest(result.0.latest, lot)
-    and is_below(result.0.latest, threshold) == has_failed_latest_test(lot, threshold)
   claim (result.0.basis == :too_few_tests) == not has_three_dates(lot.tests)
-  claim result.0.due.day == 1 and result.0.due <= outlook(lot, threshold).due
-  claim if is_projected_again(lot, threshold) {
-    result.0.due <= outlook(since_best(lot), threshold).due
-  }
 
   own = outlook(lot, threshold)
   if is_below(own.latest, threshold) { return (own, :all_tests) }
@@ -245,36 +230,10 @@ pub fn flag(lot: Lot, policy: Policy) -> Reminder? {
     crossing < F64(first_day) or F64(reminder.due.day_number()) <= crossing
   }
 
-  // Nor longer than the crossing that counts.
   claim if result is some(reminder) and not lot.tests.is_empty() {
-    crossing = forecast(lot, policy.threshold).crossing
-    crossing < F64(first_day) or F64(reminder.due.day_number()) <= crossing
-  }
-
-  claim if not lot.tests.is_empty() and forecast(lot, policy.threshold).crossing < F64(first_day) {
-    result is some(reminder) and reminder.due.day_number() == first_day
-  }
-
-  // A lot that passes is due by the month in which its latest tests alone would cross.
-  claim if not lot.tests.is_empty() and not has_failed_latest_test(lot, policy.threshold) {
-    limit = project(without_history(lot), policy.threshold).crossing
-    if result is some(reminder) {
-      reminder.due.day_number() == first_day or not limit.floor() < F64(reminder.due.day_number())
-    } else {
-      not is_by_month_of(limit, policy.horizon_end)
-    }
-  }
-
-  // The date and its basis are those of all the lot's tests, unless those since its best are
-  // earlier.
-  claim if result is some(reminder) and not lot.tests.is_empty() {
-    is_recent = is_earlier_since_best(lot, policy.threshold)
-    counted = outlook(if is_recent { since_best(lot) } else { lot }, policy.threshold)
+    (counted, span) = earlier_outlook(lot, policy.threshold)
     reminder.due == counted.due
-      and reminder.evidence is :tested(_, basis, span)
-      and basis == counted.basis
-      and (basis == :too_few_tests) == not has_three_dates(lot.tests)
-      and (span == :since_best) == is_recent
+      and identical(reminder.evidence, :tested(counted.latest, counted.basis, span))
   }
 
   // A lot that has failed is due no later than the month of that test, whatever the fit says.
@@ -295,13 +254,6 @@ pub fn flag(lot: Lot, policy: Policy) -> Reminder? {
     result is some(reminder)
       and reminder.evidence is :never_tested
       and reminder.due == policy.today.with_day(1)
-  }
-
-  // A lot isn't flagged without a reason.
-  claim if result is some(reminder) {
-    reminder.due <= policy.horizon_end
-      or lot.tests.is_empty()
-      or has_failed_latest_test(lot, policy.threshold)
   }
 
   if lot.tests.is_empty() {

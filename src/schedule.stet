@@ -115,6 +115,7 @@ pub fn remind(lot: Lot, policy: Policy) -> Reminder? {
       and reminder.due <= eventual_regrowing(lot, policy).due
   }
 
+  // Whatever its task, a lot shows the evidence for its regrow date.
   claim if result is some(reminder) {
     identical(reminder.evidence, eventual_regrowing(lot, policy).evidence)
   }
@@ -145,7 +146,6 @@ pub fn remind(lot: Lot, policy: Policy) -> Reminder? {
     result is some(reminder)
       and reminder.task is :regrow_for_low_stock
       and reminder.due == min(policy.today.with_day(1), regrowing.due)
-      and identical(reminder.evidence, regrowing.evidence)
   }
 
   // No other lot is called low.
@@ -173,9 +173,7 @@ pub fn remind(lot: Lot, policy: Policy) -> Reminder? {
       if month >= month_number(regrowing.due) {
         identical(result, flag(lot, policy))
       } else if result is some(reminder) {
-        month_number(reminder.due) == month
-          and reminder.task is :regrow_instead_of_test
-          and identical(reminder.evidence, regrowing.evidence)
+        month_number(reminder.due) == month and reminder.task is :regrow_instead_of_test
       } else {
         month > month_number(policy.horizon_end)
       }
@@ -194,7 +192,6 @@ pub fn remind(lot: Lot, policy: Policy) -> Reminder? {
         result is some(reminder)
           and month_number(reminder.due) == month
           and is_test_of(reminder.task, lot, regrowing.due)
-          and identical(reminder.evidence, regrowing.evidence)
       } else {
         result is none
       }
@@ -205,7 +202,6 @@ pub fn remind(lot: Lot, policy: Policy) -> Reminder? {
     result is some(reminder)
       and reminder.due == policy.today.with_day(1)
       and is_test_of(reminder.task, lot, none)
-      and reminder.evidence is :never_tested
   }
 
   if is_low(lot, policy) { return low_stock_regrowing(lot, policy) }
