@@ -9,24 +9,23 @@ import ./latest_tests {
 import ./lots { Lot, Test, Threshold }
 import ./months { day_after_month, day_of, first_day, is_by_month_of, last_day, month_of }
 import ./policy { Policy }
-import ./projection { Basis, Projection, has_three_dates, project }
+import ./projection { Basis, Projection, has_three_dates, is_enough_for_a_fit, project }
 
-// The tests that a date was projected from.
-pub type Span = all_tests | since_best
+// The month by which a tested lot has to be regrown, whatever the horizon, and what that rests on.
+pub data RegrowDate {
+  month: Date,
+  latest: Test,
+  basis: Basis,
+  is_since_best: Bool = false,  // Whether the tests before the lot's best date were left out.
+}
 
-pub type Evidence = never_tested | tested(latest: Test, basis: Basis, span: Span)
+// What a curator is asked to do.
+pub type Task = regrow | regrow_for_low_stock | regrow_instead_of_test | retest(sow: Size)
 
-// What a curator is asked to do. A lot with no tests has no `regrow_date`.
-pub type Task =
-  | regrow
-  | regrow_for_low_stock
-  | regrow_instead_of_test
-  | retest(sow: Size, regrow_date: Date?)
+// A lot that's listed. It has no `regrow_date` if it has no tests.
+pub data Reminder { lot: Lot, due: Date, task: Task, regrow_date: RegrowDate? }
 
-// A flagged lot.
-pub data Reminder { lot: Lot, due: Date, evidence: Evidence, task: Task = :regrow }
-
-pub fn Reminder.is_for_test(self) -> Bool { @task is :retest(_, _) }
+pub fn Reminder.is_for_test(self) -> Bool { @task is :retest(_) }
 
 // A fit is found by a search, which can miss an exact tie by a minute or so.
 const tie_days = 0.002
@@ -95,22 +94,19 @@ pub spec fn has_poor_record(lot: Lot, threshold: Threshold) -> Bool {
     }
 }
 
-// A tested lot's month for regrowing, whatever the horizon.
-pub data Outlook { due: Date, latest: Test, basis: Basis }
-
 // Returns the month that all of the lot's tests give it.
-pub fn outlook(lot: Lot, threshold: Threshold) -> Outlook {
+pub fn outlook(lot: Lot, threshold: Threshold) -> RegrowDate {
   require not lot.tests.is_empty()
 
-  claim result.due.day == 1
+  claim result.month.day == 1
 
   // The month is no later than that of the crossing that counts.
   claim {
     crossing = forecast(lot, threshold).crossing
     if crossing < F64(first_day) {
-      result.due.day_number() == first_day
+      result.month.day_number() == first_day
     } else {
-      F64(result.due.day_number()) <= crossing
+      F64(result.month.day_number()) <= crossing
     }
   }
 
@@ -119,7 +115,7 @@ pub fn outlook(lot: Lot, threshold: Threshold) -> Outlook {
   claim {
     is_short = has_failed_latest_test(lot, threshold) or project(lot, threshold).is_fit_below
     every date: Date {
-      (result.due <= date)
+      (result.month <= date)
         == (is_by_month_of(forecast(lot, threshold).crossing, date)
           or is_short and every test in lot.tests { test.date.with_day(1) <= date })
     }
@@ -140,17 +136,17 @@ pub fn outlook(lot: Lot, threshold: Threshold) -> Outlook {
 
   // A month that's put down to the fit, and to no failed test, is the fit's own.
   claim if result.basis == :fitted and not has_failed_latest_test(lot, threshold) {
-    is_by_month_of(project(lot, threshold).crossing, result.due)
+    is_by_month_of(project(lot, threshold).crossing, result.month)
   }
 
   latest = latest_test(lot.tests) else panic("the lot has a test")
   projection = forecast(lot, threshold)
-  due = month_of(day_of(projection.crossing))
+  month = month_of(day_of(projection.crossing))
   tested = latest.date.with_day(1)
 
   // The lot had crossed by the day of that test, even if the line crosses later.
   if is_below(latest, threshold) {
-    return Outlook { due: min(due, tested), latest, basis: projection.basis }
+    return RegrowDate { month: min(month, tested), latest, basis: projection.basis }
   }
 
   // The worst test of the latest date passed, so all of them did.
@@ -161,11 +157,11 @@ pub fn outlook(lot: Lot, threshold: Threshold) -> Outlook {
   }
 
   // A line that falls has crossed by then if it's below, so this only moves a lot with no decline.
-  if projection.is_fit_below and tested < due {
-    return Outlook { due: tested, latest, basis: :poor_record }
+  if projection.is_fit_below and tested < month {
+    return RegrowDate { month: tested, latest, basis: :poor_record }
   }
 
-  Outlook { due, latest, basis: projection.basis }
+  RegrowDate { month, latest, basis: projection.basis }
 }
 
 // Whether the lot's latest tests pass, and it has three dates from its best on.
@@ -175,32 +171,39 @@ pub spec fn is_projected_again(lot: Lot, threshold: Threshold) -> Bool {
 
 pub spec fn is_earlier_since_best(lot: Lot, threshold: Threshold) -> Bool {
   is_projected_again(lot, threshold)
-    and outlook(since_best(lot), threshold).due < outlook(lot, threshold).due
+    and outlook(since_best(lot), threshold).month < outlook(lot, threshold).month
 }
 
 // Returns the lot's own outlook, or that of its tests since the best, if that's earlier.
-fn earlier_outlook(lot: Lot, threshold: Threshold) -> (Outlook, Span) {
+fn earlier_outlook(lot: Lot, threshold: Threshold) -> RegrowDate {
   require not lot.tests.is_empty()
 
-  claim if is_earlier_since_best(lot, threshold) {
-    identical(result.0, outlook(since_best(lot), threshold)) and result.1 == :since_best
-  } else {
-    identical(result.0, outlook(lot, threshold)) and result.1 == :all_tests
+  claim {
+    own = outlook(lot, threshold)
+    if is_earlier_since_best(lot, threshold) {
+      again = outlook(since_best(lot), threshold)
+      identical(result, RegrowDate { ..again, latest: own.latest, is_since_best: true })
+    } else {
+      identical(result, own) and not result.is_since_best
+    }
   }
 
-  claim (result.0.basis == :too_few_tests) == not has_three_dates(lot.tests)
+  claim (result.basis == :too_few_tests) == not has_three_dates(lot.tests)
 
   own = outlook(lot, threshold)
-  if is_below(own.latest, threshold) { return (own, :all_tests) }
+  if is_below(own.latest, threshold) { return own }
 
   // Most lots are at their best when they're first tested, and needn't be fitted twice.
   recent = since_best(lot)
-  if recent.tests.size == lot.tests.size { return (own, :all_tests) }
+  if recent.tests.size == lot.tests.size { return own }
+
+  // The point is to fit a decline that the earlier tests hide, and one or two dates have no fit.
+  if not is_enough_for_a_fit(recent.tests) { return own }
 
   proof later_tests_end_alike(lot, recent, best_date(lot.tests) else own.latest.date, threshold)
   again = outlook(recent, threshold)
-  if again.basis != :too_few_tests and again.due < own.due { return (again, :since_best) }
-  (own, :all_tests)
+  if again.month >= own.month { return own }
+  RegrowDate { ..again, latest: own.latest, is_since_best: true }
 }
 
 // Whether the lot has to be flagged. Since dates are rounded down to the month, that includes a lot
@@ -208,9 +211,9 @@ fn earlier_outlook(lot: Lot, threshold: Threshold) -> (Outlook, Span) {
 pub spec fn is_due(lot: Lot, policy: Policy) -> Bool {
   lot.tests.is_empty()
     or has_failed_latest_test(lot, policy.threshold)
-    or outlook(lot, policy.threshold).due <= policy.horizon_end
+    or outlook(lot, policy.threshold).month <= policy.horizon_end
     or is_projected_again(lot, policy.threshold)
-      and outlook(since_best(lot), policy.threshold).due <= policy.horizon_end
+      and outlook(since_best(lot), policy.threshold).month <= policy.horizon_end
 }
 
 // Returns the lot's reminder, or none if it isn't due within the horizon.
@@ -231,9 +234,8 @@ pub fn flag(lot: Lot, policy: Policy) -> Reminder? {
   }
 
   claim if result is some(reminder) and not lot.tests.is_empty() {
-    (counted, span) = earlier_outlook(lot, policy.threshold)
-    reminder.due == counted.due
-      and identical(reminder.evidence, :tested(counted.latest, counted.basis, span))
+    counted = earlier_outlook(lot, policy.threshold)
+    reminder.due == counted.month and identical(reminder.regrow_date, some(counted))
   }
 
   // A lot that has failed is due no later than the month of that test, whatever the fit says.
@@ -244,7 +246,7 @@ pub fn flag(lot: Lot, policy: Policy) -> Reminder? {
   }
 
   // The test that's shown is a latest one, and is a failed one if there is any.
-  claim if result is some(reminder) and reminder.evidence is :tested(shown, _, _) {
+  claim if result is some(reminder) and reminder.regrow_date?.latest is some(shown) {
     lot.tests.has(shown)
       and is_latest(shown, lot)
       and is_below(shown, policy.threshold) == has_failed_latest_test(lot, policy.threshold)
@@ -252,20 +254,20 @@ pub fn flag(lot: Lot, policy: Policy) -> Reminder? {
 
   claim if lot.tests.is_empty() {
     result is some(reminder)
-      and reminder.evidence is :never_tested
+      and reminder.regrow_date is none
       and reminder.due == policy.today.with_day(1)
   }
 
   if lot.tests.is_empty() {
-    return Reminder { lot, due: policy.today.with_day(1), evidence: :never_tested }
+    return Reminder { lot, due: policy.today.with_day(1), task: :regrow, regrow_date: none }
   }
 
-  (counted, span) = earlier_outlook(lot, policy.threshold)
-  if counted.due > policy.horizon_end and not is_below(counted.latest, policy.threshold) {
+  counted = earlier_outlook(lot, policy.threshold)
+  if counted.month > policy.horizon_end and not is_below(counted.latest, policy.threshold) {
     return none
   }
 
-  Reminder { lot, due: counted.due, evidence: :tested(counted.latest, counted.basis, span) }
+  Reminder { lot, due: counted.month, task: :regrow, regrow_date: counted }
 }
 
 // Whatever a lot's earlier rows say, they can't put off its reminder or hide it.

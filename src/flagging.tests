@@ -102,7 +102,7 @@ test "no history makes a lot that passes due later than its latest tests alone w
 fn outcome(take tests: List<Test>, threshold: Threshold = 85) -> (Date, Basis) {
   policy = Policy { ..usual_policy, horizon_end: date("9999-12-31"), threshold }
   reminder = flag(barley(tests), policy) else panic("this horizon takes in every lot")
-  :tested(_, basis, _) = reminder.evidence else panic("the lot has tests")
+  basis = reminder.regrow_date?.basis else panic("the lot has tests")
   (reminder.due, basis)
 }
 

@@ -28,28 +28,24 @@ table Note        | label: Str                      | meaning: Str {
 fn notes(reminder: Reminder, policy: Policy) -> List<Note> {
   claim result.has(:low_stock) == (reminder.task is :regrow_for_low_stock)
     and result.has(:too_few_seeds) == (reminder.task is :regrow_instead_of_test)
-    and result.has(:never_tested) == (reminder.evidence is :never_tested)
+    and result.has(:never_tested) == (reminder.regrow_date is none)
     and result.has(:below_threshold)
-      == (reminder.evidence is :tested(latest, _, _) and is_below(latest, policy.threshold))
-    and result.has(:too_few_tests) == (reminder.evidence is :tested(_, :too_few_tests, _))
-    and result.has(:no_decline) == (reminder.evidence is :tested(_, :no_decline, _))
-    and result.has(:slow_fit) == (reminder.evidence is :tested(_, :slow_fit, _))
-    and result.has(:poor_record) == (reminder.evidence is :tested(_, :poor_record, _))
-    and result.has(:since_best) == (reminder.evidence is :tested(_, _, :since_best))
+      == (reminder.regrow_date?.latest is some(latest) and is_below(latest, policy.threshold))
+    and result.has(:too_few_tests) == (reminder.regrow_date?.basis is some(:too_few_tests))
+    and result.has(:no_decline) == (reminder.regrow_date?.basis is some(:no_decline))
+    and result.has(:slow_fit) == (reminder.regrow_date?.basis is some(:slow_fit))
+    and result.has(:poor_record) == (reminder.regrow_date?.basis is some(:poor_record))
+    and result.has(:since_best) == (reminder.regrow_date?.is_since_best == true)
 
-  var found: List<Note> = match reminder.evidence {
-    :never_tested => [:never_tested]
-    :tested(latest, _, _) => if is_below(latest, policy.threshold) {
-      [:below_threshold]
-    } else {
-      []
-    }
+  var found: List<Note> = match reminder.regrow_date?.latest {
+    none => [:never_tested]
+    some(latest) => if is_below(latest, policy.threshold) { [:below_threshold] } else { [] }
   }
 
   if reminder.task is :regrow_for_low_stock { found.insert(0, :low_stock) }
   if reminder.task is :regrow_instead_of_test { found.push(:too_few_seeds) }
-  :tested(_, basis, span) = reminder.evidence else return found
-  match basis {
+  regrow = reminder.regrow_date else return found
+  match regrow.basis {
     :fitted => {}
     :too_few_tests => found.push(:too_few_tests)
     :no_decline => found.push(:no_decline)
@@ -57,7 +53,7 @@ fn notes(reminder: Reminder, policy: Policy) -> List<Note> {
     :poor_record => found.push(:poor_record)
   }
 
-  if span == :since_best { found.push(:since_best) }
+  if regrow.is_since_best { found.push(:since_best) }
   found
 }
 
@@ -121,9 +117,9 @@ fn row(reminder: Reminder, policy: Policy) -> List<Text> {
   }
 
   lot = reminder.lot
-  latest_test = match reminder.evidence {
-    :never_tested => "-"
-    :tested(test, _, _) => "{test.date} {test.germinated}/{test.sown}"
+  latest_test = match reminder.regrow_date?.latest {
+    none => "-"
+    some(test) => "{test.date} {test.germinated}/{test.sown}"
   }
 
   [
@@ -143,14 +139,14 @@ fn retest_row(reminder: Reminder, policy: Policy) -> List<Text> {
     and result[0] == "{reminder.due}"
     and result[1] == reminder.lot.id
     and result[4] == reminder.lot.seeds_remaining.with_commas()
-  claim if reminder.task is :retest(seeds, _) { result[5] == "{seeds}" }
-  claim if reminder.task is :retest(_, some(regrow)) { result[7] == "{regrow}" }
+  claim if reminder.task is :retest(seeds) { result[5] == "{seeds}" }
+  claim if reminder.regrow_date is some(regrow) { result[7] == "{regrow.month}" }
   claim every note in notes(reminder, policy) { result[8].contains(note.label) }
 
-  :retest(sow, regrow_date) = reminder.task else panic("the reminder is for a test")
+  :retest(sow) = reminder.task else panic("the reminder is for a test")
   var cells = row(reminder, policy)
   cells.insert(5, "{sow}")
-  cells.insert(7, if regrow_date is some(date) { "{date}" } else { "-" })
+  cells.insert(7, if reminder.regrow_date is some(regrow) { "{regrow.month}" } else { "-" })
   cells
 }
 

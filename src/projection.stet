@@ -20,8 +20,13 @@ const min_decline = 1e-6
 // line that's no further below the threshold than this is taken to be exactly at it.
 const tie_probits = 1e-7
 
-// Where a date came from. The three in the middle mean the species' default slope.
-pub type Basis = fitted | too_few_tests | no_decline | slow_fit | poor_record
+// Where a date came from.
+pub type Basis =
+  | fitted         // The fit of the lot's tests.
+  | too_few_tests  // The species' default slope, since there's no fit.
+  | no_decline     // The default slope, since the fit is level or rising.
+  | slow_fit       // The default slope, since the fit would cross later.
+  | poor_record    // The latest date, since the fit is below the threshold by then.
 
 // `crossing` is in days since 1970, and may lie outside the calendar. `is_fit_below` says that the
 // lot has a fit, falling or not, and that it's below the threshold on the latest date.
@@ -90,6 +95,15 @@ pub spec fn has_three_dates(tests: [Test]) -> Bool {
       any c in tests { a.date < b.date < c.date }
     }
   }
+}
+
+// Says the same without a search, for code that has to know before it fits.
+pub fn is_enough_for_a_fit(tests: [Test]) -> Bool {
+  claim result == has_three_dates(tests)
+
+  first = tests.min_by(test => test.date) else return false
+  last = tests.max_by(test => test.date) else return false
+  tests.any(test => first.date < test.date < last.date)
 }
 
 spec fn is_in_order(tests: [Test]) -> Bool {

@@ -24,17 +24,15 @@ spec fn test_month(latest: Date, regrow_date: Date, longest_gap: Int) -> Int {
 }
 
 // Whether `task` is a test of the right size, or regrowing for a lot that can't spare one.
-spec fn is_test_of(task: Task, lot: Lot, regrow_date: Date?) -> Bool {
+spec fn is_test_of(task: Task, lot: Lot) -> Bool {
   if lot.seeds_remaining < 200 { return task is :regrow_instead_of_test }
-  task is :retest(sow, shown)
-    and sow == min(lot.seeds_remaining, 1000) / 10
-    and shown == regrow_date
+  task is :retest(sow) and sow == min(lot.seeds_remaining, 1000) / 10
 }
 
 // Returns a test of the lot, or its regrowing if it can't spare the seeds.
-fn test_or_regrow(lot: Lot, regrow_date: Date?) -> Task {
+fn test_or_regrow(lot: Lot) -> Task {
   sow = min(lot.seeds_remaining / 10, max_sown)
-  if sow < min_sown { :regrow_instead_of_test } else { :retest(sow, regrow_date) }
+  if sow < min_sown { :regrow_instead_of_test } else { :retest(sow) }
 }
 
 // Returns the date on which the next test is due, or none if that's after the year 9999.
@@ -72,18 +70,18 @@ pub proof fn every_lot_has_a_regrow_date(lot: Lot, policy: Policy) {
 // Returns the reminder for the lot's next test, or none if that isn't due within the horizon.
 fn next_test(lot: Lot, policy: Policy, longest_gap: GapYears) -> Reminder? {
   regrowing = eventual_regrowing(lot, policy)
-  :tested(latest, _, _) = regrowing.evidence
-    else return Reminder { ..regrowing, task: test_or_regrow(lot, none) }
+  latest = regrowing.regrow_date?.latest
+    else return Reminder { ..regrowing, task: test_or_regrow(lot) }
   due = try next_test_date(latest.date, regrowing.due, longest_gap)
   if due > policy.horizon_end { return none }
-  Reminder { ..regrowing, due, task: test_or_regrow(lot, regrowing.due) }
+  Reminder { ..regrowing, due, task: test_or_regrow(lot) }
 }
 
 // A lot that can't spare a test is due for regrowing when its test would have been, even if it's
 // due later in its own right.
 fn limit_by_test_date(take flagged: Reminder, longest_gap: GapYears) -> Reminder {
-  if test_or_regrow(flagged.lot, none) is :retest(_, _) { return flagged }
-  :tested(latest, _, _) = flagged.evidence else return flagged
+  if test_or_regrow(flagged.lot) is :retest(_) { return flagged }
+  latest = flagged.regrow_date?.latest else return flagged
   if next_test_date(latest.date, flagged.due, longest_gap) is some(due) and due < flagged.due {
     return Reminder { ..flagged, due, task: :regrow_instead_of_test }
   }
@@ -117,7 +115,7 @@ pub fn remind(lot: Lot, policy: Policy) -> Reminder? {
 
   // Whatever its task, a lot shows the evidence for its regrow date.
   claim if result is some(reminder) {
-    identical(reminder.evidence, eventual_regrowing(lot, policy).evidence)
+    identical(reminder.regrow_date, eventual_regrowing(lot, policy).regrow_date)
   }
 
   // Asking for tests never drops a lot, or makes its date later.
@@ -135,7 +133,7 @@ pub fn remind(lot: Lot, policy: Policy) -> Reminder? {
   }
 
   // No test takes more than a tenth of the seeds.
-  claim if result is some(reminder) and reminder.task is :retest(sow, _) {
+  claim if result is some(reminder) and reminder.task is :retest(sow) {
     10 * sow <= lot.seeds_remaining
   }
 
@@ -191,7 +189,7 @@ pub fn remind(lot: Lot, policy: Policy) -> Reminder? {
       if month <= month_number(policy.horizon_end) {
         result is some(reminder)
           and month_number(reminder.due) == month
-          and is_test_of(reminder.task, lot, regrowing.due)
+          and is_test_of(reminder.task, lot)
       } else {
         result is none
       }
@@ -201,7 +199,7 @@ pub fn remind(lot: Lot, policy: Policy) -> Reminder? {
   claim if policy.retest is not none and lot.tests.is_empty() and not is_low(lot, policy) {
     result is some(reminder)
       and reminder.due == policy.today.with_day(1)
-      and is_test_of(reminder.task, lot, none)
+      and is_test_of(reminder.task, lot)
   }
 
   if is_low(lot, policy) { return low_stock_regrowing(lot, policy) }

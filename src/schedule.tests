@@ -1,4 +1,4 @@
-import ./flagging { Evidence }
+import ./flagging { RegrowDate }
 import ./lots { Test }
 import ./probit { Sample }
 import ./samples { barley, cold, date, tested, usual_policy }
@@ -27,7 +27,7 @@ fn reminded(take tests: List<Test>, seeds: Size, horizon_end: Str = "2029-01-07"
 
 test "a test sows a tenth of the seeds, and from 20 to 100" {
   (seeds, sow) = each((200, 20), (209, 20), (999, 99), (1000, 100), (1010, 100))
-  expect reminded([], seeds) == (date("2027-01-01"), Task.retest(sow, none))
+  expect reminded([], seeds) == (date("2027-01-01"), Task.retest(sow))
   expect reminded([], each(0, 199)) == (date("2027-01-01"), Task.regrow_instead_of_test)
 }
 
@@ -35,9 +35,12 @@ test "a test sows a tenth of the seeds, and from 20 to 100" {
 test "a lot is listed once the horizon reaches its test's month" {
   tests = [tested("2025-01-15", 95)]
   expect reminded(tests, each(199, 1200), "2028-12-31") is none
-  expect reminded(tests, 1200, "2029-01-01")
-    == (date("2029-01-01"), Task.retest(100, date("2037-03-01")))
+  expect reminded(tests, 1200, "2029-01-01") == (date("2029-01-01"), Task.retest(100))
   expect reminded(tests, 199, "2029-01-01") == (date("2029-01-01"), Task.regrow_instead_of_test)
+
+  policy = Policy { ..usual_policy, retest: 10 }
+  expect remind(barley(tests), policy)?.regrow_date?.month == date("2037-03-01")
+  expect remind(barley([]), policy) is some(untested) and untested.regrow_date is none
 }
 
 test "a lot that's due for regrowing isn't retested" {
@@ -65,7 +68,8 @@ test "a lot that outlasts the calendar is still tested" {
   var lot = barley([tested("2017-01-15", 95)])
   lot.species.default_slope = 1e-9
   policy = Policy { ..usual_policy, horizon_end: usual_policy.today, retest: 10 }
-  expect remind(lot, policy)?.task == Task.retest(100, date("9999-12-01"))
+  expect remind(lot, policy)?.task == Task.retest(100)
+  expect remind(lot, policy)?.regrow_date?.month == date("9999-12-01")
 }
 
 // By its fit this lot is due in 2027-12, and its test in 2021-06. On its latest test alone it would
@@ -86,7 +90,8 @@ test "earlier tests don't put off the regrowing of a lot that can't spare a test
   expect remind(Lot { ..lot, tests: [lot.tests[2]] }, policy)?.due == date("2023-10-01")
   expect remind(lot, policy)?.due == date("2021-06-01")
   expect remind(lot, policy)?.task == Task.regrow_instead_of_test
-  expect remind(lot, policy)?.evidence == Evidence.tested(lot.tests[2], :fitted, :all_tests)
+  expect remind(lot, policy)?.regrow_date
+    == RegrowDate { month: date("2027-12-01"), latest: lot.tests[2], basis: :fitted }
 
   // It keeps its row if it can spare a test, and its date doesn't depend on the default slope.
   expect remind(Lot { ..lot, seeds_remaining: 200 }, policy)?.due == date("2027-12-01")

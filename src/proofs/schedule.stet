@@ -21,8 +21,8 @@ proof fn earlier_regrowing_is_listed_no_later(lot: Lot, other: Lot, policy: Poli
   later = eventual_regrowing(other, policy)
   if policy.retest is some(years)
       and own.due <= later.due
-      and own.evidence is :tested(a, _, _)
-      and later.evidence is :tested(b, _, _) {
+      and own.regrow_date?.latest is some(a)
+      and later.regrow_date?.latest is some(b) {
     prove is_latest(a, lot) and lot.tests.has(a)
     prove is_latest(b, other) and other.tests.has(b)
     prove is_latest(b, lot) and lot.tests.has(b)
