@@ -1,14 +1,13 @@
-// Decides whether a lot is due for regrowing, and by which month.
+// Finds the month by which a lot has to be regrown.
 part proofs/flagging
 
 import time { Date }
 import ./best_date { best_date, best_date_stays_the_best, since_best }
 import ./latest_tests {
-  better_test_passes, has_failed_latest_test, is_below, is_latest, latest_test, without_history,
+  has_failed_latest_test, is_below, is_latest, latest_test, without_history, worst_test_decides,
 }
 import ./lots { Lot, Test, Threshold }
-import ./months { day_after_month, day_of, first_day, is_by_month_of, last_day, month_of }
-import ./policy { Policy }
+import ./months { day_of, first_day, is_by_month_of, month_of }
 import ./projection { Basis, Projection, has_three_dates, is_enough_for_a_fit, project }
 
 // The month by which a tested lot has to be regrown, whatever the horizon, and what that rests on.
@@ -18,14 +17,6 @@ pub data RegrowDate {
   basis: Basis,
   is_since_best: Bool = false,  // Whether the tests before the lot's best date were left out.
 }
-
-// What a curator is asked to do.
-pub type Task = regrow | regrow_for_low_stock | regrow_instead_of_test | retest(sow: Size)
-
-// A lot that's listed. It has no `regrow_date` if it has no tests.
-pub data Reminder { lot: Lot, due: Date, task: Task, regrow_date: RegrowDate? }
-
-pub fn Reminder.is_for_test(self) -> Bool { @task is :retest(_) }
 
 // A fit is found by a search, which can miss an exact tie by a minute or so.
 const tie_days = 0.002
@@ -77,13 +68,6 @@ fn forecast(lot: Lot, threshold: Threshold) -> Projection {
   }
 }
 
-// Whether, for all that's known, the lot is below the threshold by the end of the horizon.
-pub spec fn needs_regrowing(lot: Lot, policy: Policy) -> Bool {
-  lot.tests.is_empty()
-    or has_failed_latest_test(lot, policy.threshold)
-    or project(lot, policy.threshold).crossing <= F64(policy.horizon_end.day_number())
-}
-
 // Whether the lot's fit is below the threshold on its latest date, though the tests of that date
 // pass and the crossing that counts is in a later month.
 pub spec fn has_poor_record(lot: Lot, threshold: Threshold) -> Bool {
@@ -98,7 +82,7 @@ pub spec fn has_poor_record(lot: Lot, threshold: Threshold) -> Bool {
 pub fn outlook(lot: Lot, threshold: Threshold) -> RegrowDate {
   require not lot.tests.is_empty()
 
-  claim result.month.day == 1
+  claim result.month.day == 1 and identical(some(result.latest), latest_test(lot.tests))
 
   // The month is no later than that of the crossing that counts.
   claim {
@@ -140,6 +124,7 @@ pub fn outlook(lot: Lot, threshold: Threshold) -> RegrowDate {
   }
 
   latest = latest_test(lot.tests) else panic("the lot has a test")
+  proof worst_test_decides(lot, latest, threshold)
   projection = forecast(lot, threshold)
   month = month_of(day_of(projection.crossing))
   tested = latest.date.with_day(1)
@@ -147,13 +132,6 @@ pub fn outlook(lot: Lot, threshold: Threshold) -> RegrowDate {
   // The lot had crossed by the day of that test, even if the line crosses later.
   if is_below(latest, threshold) {
     return RegrowDate { month: min(month, tested), latest, basis: projection.basis }
-  }
-
-  // The worst test of the latest date passed, so all of them did.
-  prove every test in lot.tests {
-    if test.date == latest.date { not is_below(test, threshold) }
-  } by {
-    better_test_passes(test, latest, threshold)
   }
 
   // A line that falls has crossed by then if it's below, so this only moves a lot with no decline.
@@ -206,97 +184,74 @@ fn earlier_outlook(lot: Lot, threshold: Threshold) -> RegrowDate {
   RegrowDate { ..again, latest: own.latest, is_since_best: true }
 }
 
-// Whether the lot has to be flagged. Since dates are rounded down to the month, that includes a lot
-// that crosses just after the horizon, in the same month.
-pub spec fn is_due(lot: Lot, policy: Policy) -> Bool {
-  lot.tests.is_empty()
-    or has_failed_latest_test(lot, policy.threshold)
-    or outlook(lot, policy.threshold).month <= policy.horizon_end
-    or is_projected_again(lot, policy.threshold)
-      and outlook(since_best(lot), policy.threshold).month <= policy.horizon_end
-}
-
-// Returns the lot's reminder, or none if it isn't due within the horizon.
-pub fn flag(lot: Lot, policy: Policy) -> Reminder? {
-  claim if result is some(reminder) {
-    identical(reminder.lot, lot) and reminder.due.day == 1 and reminder.task is :regrow
+// Returns the lot's regrow date, or none if it has no tests.
+pub fn regrow_date(lot: Lot, threshold: Threshold) -> RegrowDate? {
+  claim if lot.tests.is_empty() {
+    result is none
+  } else {
+    identical(result, some(earlier_outlook(lot, threshold)))
   }
-
-  claim (result is not none) == is_due(lot, policy)
-
-  // No lot falls below the threshold unflagged.
-  claim if needs_regrowing(lot, policy) { result is not none }
 
   // Nobody is told that a lot will last longer than its fit says.
-  claim if result is some(reminder) and not lot.tests.is_empty() {
-    crossing = project(lot, policy.threshold).crossing
-    crossing < F64(first_day) or F64(reminder.due.day_number()) <= crossing
-  }
-
-  claim if result is some(reminder) and not lot.tests.is_empty() {
-    counted = earlier_outlook(lot, policy.threshold)
-    reminder.due == counted.month and identical(reminder.regrow_date, some(counted))
+  claim if result is some(regrow) {
+    crossing = project(lot, threshold).crossing
+    crossing < F64(first_day) or F64(regrow.month.day_number()) <= crossing
   }
 
   // A lot that has failed is due no later than the month of that test, whatever the fit says.
-  claim if has_failed_latest_test(lot, policy.threshold) {
-    result is some(reminder) and every test in lot.tests {
-      if is_latest(test, lot) { reminder.due <= test.date.with_day(1) }
+  claim if has_failed_latest_test(lot, threshold) {
+    result is some(regrow) and every test in lot.tests {
+      if is_latest(test, lot) { regrow.month <= test.date.with_day(1) }
     }
   }
 
   // The test that's shown is a latest one, and is a failed one if there is any.
-  claim if result is some(reminder) and reminder.regrow_date?.latest is some(shown) {
-    lot.tests.has(shown)
-      and is_latest(shown, lot)
-      and is_below(shown, policy.threshold) == has_failed_latest_test(lot, policy.threshold)
+  claim if result is some(regrow) {
+    lot.tests.has(regrow.latest)
+      and is_latest(regrow.latest, lot)
+      and is_below(regrow.latest, threshold) == has_failed_latest_test(lot, threshold)
   }
 
-  claim if lot.tests.is_empty() {
-    result is some(reminder)
-      and reminder.regrow_date is none
-      and reminder.due == policy.today.with_day(1)
-  }
+  if lot.tests.is_empty() { return none }
 
-  if lot.tests.is_empty() {
-    return Reminder { lot, due: policy.today.with_day(1), task: :regrow, regrow_date: none }
-  }
-
-  counted = earlier_outlook(lot, policy.threshold)
-  if counted.month > policy.horizon_end and not is_below(counted.latest, policy.threshold) {
-    return none
-  }
-
-  Reminder { lot, due: counted.month, task: :regrow, regrow_date: counted }
+  regrow = earlier_outlook(lot, threshold)
+  proof worst_test_decides(lot, regrow.latest, threshold)
+  regrow
 }
 
-// Whatever a lot's earlier rows say, they can't put off its reminder or hide it.
-pub proof fn earlier_tests_never_delay(lot: Lot, policy: Policy) {
-  require not has_failed_latest_test(lot, policy.threshold)
+// A lot that passes has no later a regrow date than its latest tests alone would give it.
+pub proof fn latest_tests_cap_the_month(lot: Lot, threshold: Threshold) {
+  require not has_failed_latest_test(lot, threshold)
 
-  claim if flag(lot, policy) returns found and flag(without_history(lot), policy) is some(limit) {
-    found is some(reminder) and reminder.due <= limit.due
+  claim if regrow_date(lot, threshold) is some(own)
+      and regrow_date(without_history(lot), threshold) is some(limit) {
+    own.month <= limit.month
   }
 
   alone = without_history(lot)
-  latest_tests_stand_alone(lot, alone, policy.threshold)
-  if flag(alone, policy) is some(limit) and not lot.tests.is_empty() {
-    crossing = project(alone, policy.threshold).crossing
-    prove is_by_month_of(crossing, limit.due) and is_by_month_of(crossing, policy.horizon_end)
-    if flag(lot, policy) is some(reminder) { months_keep_their_order(reminder.due, limit.due) }
+  latest_tests_stand_alone(lot, alone, threshold)
+  if regrow_date(lot, threshold) is some(own) and regrow_date(alone, threshold) is some(limit) {
+    crossing = project(alone, threshold).crossing
+    prove identical(forecast(alone, threshold), project(alone, threshold))
+    prove limit.basis == :too_few_tests and not project(alone, threshold).is_fit_below
+    prove limit.month == outlook(alone, threshold).month
+    prove is_by_month_of(crossing, limit.month)
+    prove is_by_month_of(forecast(lot, threshold).crossing, limit.month)
+    prove outlook(lot, threshold).month <= limit.month
   }
 }
 
-// Nor can those from before its best date, if the rest are enough for a fit.
-pub proof fn tests_before_the_best_never_delay(lot: Lot, recent: Lot, policy: Policy) {
-  require identical(recent, since_best(lot)), is_projected_again(lot, policy.threshold)
+// Nor than its tests since the best would, if they're enough for a fit.
+pub proof fn tests_since_best_cap_the_month(lot: Lot, recent: Lot, threshold: Threshold) {
+  require identical(recent, since_best(lot)), is_projected_again(lot, threshold)
 
-  claim if flag(lot, policy) returns found and flag(recent, policy) is some(limit) {
-    found is some(reminder) and reminder.due <= limit.due
+  claim if regrow_date(lot, threshold) is some(own)
+      and regrow_date(recent, threshold) is some(limit) {
+    own.month <= limit.month
   }
 
   if best_date(lot.tests) is some(best) {
-    later_tests_end_alike(lot, recent, best, policy.threshold)
+    later_tests_end_alike(lot, recent, best, threshold)
     best_date_stays_the_best(lot.tests, recent.tests, best)
     filter_all(recent.tests, test => test.date >= best)
     prove identical(since_best(recent), recent)

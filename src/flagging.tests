@@ -1,47 +1,11 @@
 import ./lots { Species }
-import ./samples { barley, cold, date, day, tested, usual_policy }
+import ./samples { barley, cold, date, day, tested }
 import ./storage { Conditions }
 
-fn due(take tests: List<Test>, horizon_end: Str = "2029-01-07") -> Date? {
-  flag(barley(tests), Policy { ..usual_policy, horizon_end: date(horizon_end) })?.due
+fn outcome(take tests: List<Test>, threshold: Threshold = 85) -> (Date, Basis) {
+  regrow = regrow_date(barley(tests), threshold) else panic("the lot has tests")
+  (regrow.month, regrow.basis)
 }
-
-// The crossing is 12.168 years later, on 2032-03-17.
-test "a lot is flagged once the horizon reaches its month" {
-  expect due([tested("2020-01-15", 95)], "2032-02-29") is none
-  expect due([tested("2020-01-15", 95)], "2032-03-01") == date("2032-03-01")
-}
-
-test "a failed latest test flags a lot that the fit would leave for years" {
-  var tests = ["2000-01-01", "2010-01-01", "2020-01-01"].map(on => tested(on, 97))
-  for edit test in tests { test = Test { ..test, sown: 10_000, germinated: 9700 } }
-  tests.insert(0, tested("2026-06-15", 84))
-  expect project(barley(tests), 85).crossing > day("2100-01-01")
-  expect due(tests) == date("2026-06-01")
-}
-
-test "one failed replicate on the latest date is enough" {
-  failed = tested("2026-06-15", 84)
-  passed = tested("2026-06-15", 100)
-  expect due([failed, passed]) == date("2026-06-01")
-  expect due([passed, failed]) == date("2026-06-01")
-}
-
-test "a failed test that a later one overturned doesn't flag the lot" {
-  expect due([tested("2026-06-15", 98), tested("2026-01-15", 60)]) is none
-}
-
-test "a test exactly at the threshold isn't below it, but is the crossing" {
-  expect not is_below(tested("2026-06-01", 85), 85)
-  expect due([tested("2026-06-01", 85)]) == date("2026-06-01")
-}
-
-// 80% is 0.8416 probits, which is 3.896 years of the default slope below 85%.
-test "a crossing before the failed test is the date" {
-  expect due([tested("2026-06-15", 80)]) == date("2022-07-01")
-}
-
-test "a lot that was never tested is due now" { expect due([]) == date("2027-01-01") }
 
 // These results are on a straight line that meets the threshold at the latest of them, which is
 // also where the default slope starts.
@@ -72,9 +36,9 @@ expect is_earlier(day("2030-03-01") - 1e-9, day("2030-03-01"))
 test "harsh storage in the past doesn't delay a default slope that's followed backward" {
   latest = Test { date: date("2025-03-10"), sown: 3, germinated: 3, conditions: cold }
   damp = tested("2025-01-10", 90, Conditions { ..cold, moisture: 10.0 })
-  expect due([latest]) == date("2023-10-01")
-  expect due([damp, latest]) == date("2023-10-01")
-  expect due([tested("2024-01-10", 80), damp, latest]) == date("2023-10-01")
+  expect outcome([latest]).0 == date("2023-10-01")
+  expect outcome([damp, latest]).0 == date("2023-10-01")
+  expect outcome([tested("2024-01-10", 80), damp, latest]).0 == date("2023-10-01")
 }
 
 test "no history makes a lot that passes due later than its latest tests alone would" (
@@ -90,20 +54,11 @@ test "no history makes a lot that passes due later than its latest tests alone w
     if test.date == last { test = Test { ..test, germinated: passing } }
   }
 
-  // This horizon takes in every lot.
-  policy = Policy { today: last, horizon_end: date("9999-12-31"), threshold }
   lot = Lot { ..barley(tests), species }
   alone = Lot { ..lot, tests: tests.filter(test => test.date == last) }
-  reminder = flag(lot, policy) else panic("it's flagged")
-  limit = flag(alone, policy) else panic("it's flagged")
-  expect reminder.due <= limit.due
-}
-
-fn outcome(take tests: List<Test>, threshold: Threshold = 85) -> (Date, Basis) {
-  policy = Policy { ..usual_policy, horizon_end: date("9999-12-31"), threshold }
-  reminder = flag(barley(tests), policy) else panic("this horizon takes in every lot")
-  basis = reminder.regrow_date?.basis else panic("the lot has tests")
-  (reminder.due, basis)
+  own = regrow_date(lot, threshold) else panic("it has tests")
+  limit = regrow_date(alone, threshold) else panic("it has tests")
+  expect own.month <= limit.month
 }
 
 // 85/100 is the crossing itself, and 851/1000 is 31 days of the default slope above it.

@@ -25,9 +25,23 @@ fn supersedes(test: Test, other: Test) -> Bool {
   test.germinated * other.sown < other.germinated * test.sown
 }
 
-pub proof fn better_test_passes(test: Test, worst: Test, threshold: Threshold) {
+proof fn better_test_passes(test: Test, worst: Test, threshold: Threshold) {
   claim if test.date == worst.date and not supersedes(test, worst) and is_below(test, threshold) {
     is_below(worst, threshold)
+  }
+}
+
+// The test that `latest_test` returns fails if any of its date does.
+pub proof fn worst_test_decides(lot: Lot, worst: Test, threshold: Threshold) {
+  require lot.tests.has(worst), every test in lot.tests { not supersedes(test, worst) }
+
+  claim is_latest(worst, lot)
+  claim is_below(worst, threshold) == has_failed_latest_test(lot, threshold)
+
+  prove every test in lot.tests {
+    if test.date == worst.date and is_below(test, threshold) { is_below(worst, threshold) }
+  } by {
+    better_test_passes(test, worst, threshold)
   }
 }
 

@@ -3,14 +3,14 @@ part proofs/letter
 
 import unicode
 import ./best_date { since_best }
-import ./flagging { Reminder, flag, has_poor_record, is_cut_short, is_earlier_since_best }
+import ./flagging { has_poor_record, is_cut_short, is_earlier_since_best }
 import ./latest_tests { has_failed_latest_test, is_below }
 import ./lots { Lot }
 import ./messages { Message }
 import ./months { is_by_month_of }
 import ./policy { Policy }
 import ./projection { has_three_dates, project }
-import ./schedule { eventual_regrowing, is_low, min_gap_months, remind }
+import ./schedule { Reminder, is_low, min_gap_months, remind }
 
 // A mark beside a lot, which is explained below the table. They're in order of urgency.
 table Note        | label: Str                      | meaning: Str {
@@ -57,19 +57,21 @@ fn notes(reminder: Reminder, policy: Policy) -> List<Note> {
   found
 }
 
-// A flagged lot has each mark just when the rule for that mark applies to it.
+// In either table, a lot has each mark just when the rule for that mark applies to it.
 pub proof fn marks_follow_the_rules(lot: Lot, policy: Policy) {
-  claim if flag(lot, policy) is some(reminder) {
+  claim if remind(lot, policy) is some(reminder) {
     marks = notes(reminder, policy)
     is_tested = not lot.tests.is_empty()
-    marks.has(:never_tested) == not is_tested
+    marks.has(:low_stock) == is_low(lot, policy)
+      and marks.has(:too_few_seeds) == (reminder.task is :regrow_instead_of_test)
+      and marks.has(:never_tested) == not is_tested
       and marks.has(:below_threshold) == has_failed_latest_test(lot, policy.threshold)
       and marks.has(:too_few_tests) == (is_tested and not has_three_dates(lot.tests))
       and marks.has(:since_best) == (is_tested and is_earlier_since_best(lot, policy.threshold))
   }
 
   // The other marks are those of the tests that gave the date.
-  claim if flag(lot, policy) is some(reminder) {
+  claim if remind(lot, policy) is some(reminder) {
     marks = notes(reminder, policy)
     counted = if marks.has(:since_best) { since_best(lot) } else { lot }
     is_poor = not lot.tests.is_empty() and has_poor_record(counted, policy.threshold)
@@ -83,27 +85,12 @@ pub proof fn marks_follow_the_rules(lot: Lot, policy: Policy) {
           and is_cut_short(counted, policy.threshold))
   }
 
-  // A curator can take a date with no mark to come from the lot's own fit.
-  claim if flag(lot, policy) is some(reminder) and notes(reminder, policy).is_empty() {
+  // A curator can take a regrow date with no mark to come from the lot's own fit.
+  claim if remind(lot, policy) is some(reminder) and notes(reminder, policy).is_empty() {
     own = project(lot, policy.threshold)
-    own.basis == :fitted and is_by_month_of(own.crossing, reminder.due)
-  }
-}
-
-// A lot has the marks of its regrow date, in either table, and those for being short of seeds.
-pub proof fn marks_follow_the_schedule(lot: Lot, policy: Policy) {
-  claim if remind(lot, policy) is some(reminder) {
-    marks = notes(reminder, policy)
-    usual = notes(eventual_regrowing(lot, policy), policy)
-    marks.has(:low_stock) == is_low(lot, policy)
-      and marks.has(:too_few_seeds) == (reminder.task is :regrow_instead_of_test)
-      and marks.has(:never_tested) == usual.has(:never_tested)
-      and marks.has(:below_threshold) == usual.has(:below_threshold)
-      and marks.has(:too_few_tests) == usual.has(:too_few_tests)
-      and marks.has(:no_decline) == usual.has(:no_decline)
-      and marks.has(:slow_fit) == usual.has(:slow_fit)
-      and marks.has(:poor_record) == usual.has(:poor_record)
-      and marks.has(:since_best) == usual.has(:since_best)
+    own.basis == :fitted
+      and reminder.regrow_date is some(regrow)
+      and is_by_month_of(own.crossing, regrow.month)
   }
 }
 

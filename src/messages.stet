@@ -1,8 +1,7 @@
 // Shares the flagged lots out among their curators.
-import ./flagging { Reminder, is_due, needs_regrowing }
 import ./lots { Lot }
 import ./policy { Policy }
-import ./schedule { remind }
+import ./schedule { Reminder, is_due, needs_regrowing, remind }
 
 pub data Message { curator: Text, reminders: List<Reminder> }
 

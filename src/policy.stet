@@ -14,3 +14,5 @@ pub data Policy {
   retest: GapYears? = none,
   min_seeds: MinSeeds? = none,
 }
+
+pub fn Policy.this_month(self) -> Date { @today.with_day(1) }

@@ -1,10 +1,13 @@
-// Decides whether a lot is due for a germination test, or is short of seeds, and by which month.
+// Decides whether a lot is listed, to regrow or to test, and by which month.
 part proofs/schedule
 
 import time { Date }
 import ./best_date { best_date, since_best }
-import ./flagging { Reminder, Task, flag, is_projected_again }
-import ./latest_tests { has_failed_latest_test, is_latest, without_history }
+import ./flagging {
+  RegrowDate, is_projected_again, later_tests_end_alike, latest_tests_cap_the_month,
+  latest_tests_stand_alone, regrow_date, tests_since_best_cap_the_month,
+}
+import ./latest_tests { has_failed_latest_test, is_below, is_latest, without_history }
 import ./lots { Lot }
 import ./policy { GapYears, Policy }
 import ./projection { project }
@@ -13,13 +16,34 @@ pub const min_gap_months = 12
 const min_sown = 20
 const max_sown = 100
 
-const end_of_calendar = Date { year: 9999, month: 12, day: 31 }
+// What a curator is asked to do.
+pub type Task = regrow | regrow_for_low_stock | regrow_instead_of_test | retest(sow: Size)
+
+// A lot that's listed. It has no `regrow_date` if it has no tests.
+pub data Reminder { lot: Lot, due: Date, task: Task, regrow_date: RegrowDate? }
+
+pub fn Reminder.is_for_test(self) -> Bool { @task is :retest(_) }
+
+// Whether the lot has to be listed with any options. Since dates are rounded down to the month,
+// that includes a lot that crosses just after the horizon, in the same month.
+pub spec fn is_due(lot: Lot, policy: Policy) -> Bool {
+  lot.tests.is_empty()
+    or has_failed_latest_test(lot, policy.threshold)
+    or regrow_date(lot, policy.threshold) is some(regrow) and regrow.month <= policy.horizon_end
+}
+
+// Whether, for all that's known, the lot is below the threshold by the end of the horizon.
+pub spec fn needs_regrowing(lot: Lot, policy: Policy) -> Bool {
+  lot.tests.is_empty()
+    or has_failed_latest_test(lot, policy.threshold)
+    or project(lot, policy.threshold).crossing <= F64(policy.horizon_end.day_number())
+}
 
 spec fn month_number(date: Date) -> Int { 12 * date.year + date.month }
 
 // The number of the month in which the next test is due.
-spec fn test_month(latest: Date, regrow_date: Date, longest_gap: Int) -> Int {
-  third = (month_number(regrow_date) - month_number(latest)).floor_div(3)
+spec fn test_month(latest: Date, regrow_by: Date, longest_gap: Int) -> Int {
+  third = (month_number(regrow_by) - month_number(latest)).floor_div(3)
   month_number(latest) + min(max(third, 12), 12 * longest_gap)
 }
 
@@ -29,98 +53,91 @@ spec fn is_test_of(task: Task, lot: Lot) -> Bool {
   task is :retest(sow) and sow == min(lot.seeds_remaining, 1000) / 10
 }
 
-// Returns a test of the lot, or its regrowing if it can't spare the seeds.
-fn test_or_regrow(lot: Lot) -> Task {
+// Whether the lot is listed just if it's due, and then for regrowing on its regrow date.
+spec fn is_listed_by_regrow_date(found: Reminder?, lot: Lot, policy: Policy) -> Bool {
+  reminder = found else return not is_due(lot, policy)
+  is_due(lot, policy)
+    and reminder.task is :regrow
+    and (reminder.regrow_date is none or reminder.regrow_date?.month == reminder.due)
+}
+
+// Whether the lot is listed just if its test's month is within the horizon, and then for that test.
+spec fn is_listed_by_test_month(found: Reminder?, lot: Lot, month: Int, policy: Policy) -> Bool {
+  reminder = found else return month > month_number(policy.horizon_end)
+  month <= month_number(policy.horizon_end)
+    and month_number(reminder.due) == month
+    and is_test_of(reminder.task, lot)
+}
+
+// Returns how many seeds a test sows, or none if the lot can't spare one.
+fn seeds_to_sow(lot: Lot) -> Size? {
   sow = min(lot.seeds_remaining / 10, max_sown)
-  if sow < min_sown { :regrow_instead_of_test } else { :retest(sow) }
+  if sow < min_sown { none } else { sow }
 }
 
 // Returns the date on which the next test is due, or none if that's after the year 9999.
-fn next_test_date(latest: Date, regrow_date: Date, longest_gap: GapYears) -> Date? {
+fn next_test_date(latest: Date, regrow_by: Date, longest_gap: GapYears) -> Date? {
   claim match result {
-    some(due) => due.day == 1 and month_number(due) == test_month(latest, regrow_date, longest_gap)
-    none => test_month(latest, regrow_date, longest_gap) > month_number(end_of_calendar)
+    some(due) => due.day == 1 and month_number(due) == test_month(latest, regrow_by, longest_gap)
+    none => every date: Date {
+      month_number(date) < test_month(latest, regrow_by, longest_gap)
+    }
   }
 
-  months_left = latest.year_month().months_until(regrow_date.year_month())
+  months_left = latest.year_month().months_until(regrow_by.year_month())
   latest.with_day(1).plus_months((months_left / 3).clamp(min_gap_months, 12 * longest_gap))
-}
-
-// Returns the reminder to regrow that the lot would get with a long enough horizon.
-pub fn eventual_regrowing(lot: Lot, policy: Policy) -> Reminder {
-  // Any horizon that's long enough gives the same one.
-  claim identical(flag(lot, Policy { ..policy, horizon_end: end_of_calendar }), some(result))
-  claim if flag(lot, policy) is some(flagged) {
-    identical(flagged, result)
-  } else {
-    result.due > policy.horizon_end
-  }
-
-  flag(lot, Policy { ..policy, horizon_end: end_of_calendar })
-    else panic("every lot is due by the end of the calendar")
-}
-
-// This rules out the panic above.
-pub proof fn every_lot_has_a_regrow_date(lot: Lot, policy: Policy) {
-  claim if flag(lot, Policy { ..policy, horizon_end: end_of_calendar }) returns found {
-    found is not none
-  }
-}
-
-// Returns the reminder for the lot's next test, or none if that isn't due within the horizon.
-fn next_test(lot: Lot, policy: Policy, longest_gap: GapYears) -> Reminder? {
-  regrowing = eventual_regrowing(lot, policy)
-  latest = regrowing.regrow_date?.latest
-    else return Reminder { ..regrowing, task: test_or_regrow(lot) }
-  due = try next_test_date(latest.date, regrowing.due, longest_gap)
-  if due > policy.horizon_end { return none }
-  Reminder { ..regrowing, due, task: test_or_regrow(lot) }
-}
-
-// A lot that can't spare a test is due for regrowing when its test would have been, even if it's
-// due later in its own right.
-fn limit_by_test_date(take flagged: Reminder, longest_gap: GapYears) -> Reminder {
-  if test_or_regrow(flagged.lot) is :retest(_) { return flagged }
-  latest = flagged.regrow_date?.latest else return flagged
-  if next_test_date(latest.date, flagged.due, longest_gap) is some(due) and due < flagged.due {
-    return Reminder { ..flagged, due, task: :regrow_instead_of_test }
-  }
-
-  flagged
 }
 
 pub fn is_low(lot: Lot, policy: Policy) -> Bool {
   policy.min_seeds is some(count) and lot.seeds_remaining < count
 }
 
-// A low lot is due now, unless its regrow date has passed: no lot is due later than it crosses.
-fn low_stock_regrowing(lot: Lot, policy: Policy) -> Reminder {
-  regrowing = eventual_regrowing(lot, policy)
-  due = min(regrowing.due, policy.today.with_day(1))
-  Reminder { ..regrowing, due, task: :regrow_for_low_stock }
+// Returns what a lot with no tests is due for. It's always due this month.
+fn untested_task(lot: Lot, policy: Policy) -> Task {
+  if is_low(lot, policy) { return :regrow_for_low_stock }
+  if policy.retest is none { return :regrow }
+  sow = seeds_to_sow(lot) else return :regrow_instead_of_test
+  :retest(sow)
+}
+
+// Returns when a tested lot is due and for what, or none if that isn't within the horizon.
+fn tested_task(lot: Lot, regrow: RegrowDate, policy: Policy) -> (Date, Task)? {
+  // A low lot is due now, unless its regrow date has passed: no lot is due later than it crosses.
+  if is_low(lot, policy) {
+    return (min(regrow.month, policy.this_month()), :regrow_for_low_stock)
+  }
+
+  is_flagged = regrow.month <= policy.horizon_end or is_below(regrow.latest, policy.threshold)
+  if policy.retest is some(longest_gap)
+      and next_test_date(regrow.latest.date, regrow.month, longest_gap) is some(test_date)
+      and test_date <= policy.horizon_end {
+    match seeds_to_sow(lot) {
+      some(sow) => if not is_flagged { return (test_date, :retest(sow)) }
+      // It's regrown when its test would have been, even if it's due later in its own right.
+      none => if test_date < regrow.month { return (test_date, :regrow_instead_of_test) }
+    }
+  }
+
+  if is_flagged { (regrow.month, :regrow) } else { none }
 }
 
 // Returns the lot's reminder, to regrow or to test, or none if neither is due within the horizon.
 pub fn remind(lot: Lot, policy: Policy) -> Reminder? {
-  claim if policy.retest is none and not is_low(lot, policy) {
-    identical(result, flag(lot, policy))
+  // Whatever its task, a lot shows its own regrow date and the evidence for it.
+  claim if result is some(reminder) {
+    identical(reminder.lot, lot)
+      and identical(reminder.regrow_date, regrow_date(lot, policy.threshold))
   }
+
+  // No lot falls below the threshold unflagged, and no option drops a lot that's due.
+  claim if needs_regrowing(lot, policy) or is_due(lot, policy) { result is not none }
 
   // No date, for a test or for regrowing, is later than the lot's regrow date.
   claim if result is some(reminder) {
-    identical(reminder.lot, lot)
-      and reminder.due.day == 1
-      and reminder.due <= eventual_regrowing(lot, policy).due
-  }
-
-  // Whatever its task, a lot shows the evidence for its regrow date.
-  claim if result is some(reminder) {
-    identical(reminder.regrow_date, eventual_regrowing(lot, policy).regrow_date)
-  }
-
-  // Asking for tests never drops a lot, or makes its date later.
-  claim if flag(lot, policy) is some(flagged) {
-    result is some(reminder) and reminder.due <= flagged.due
+    reminder.due.day == 1 and match reminder.regrow_date {
+      some(regrow) => reminder.due <= regrow.month
+      none => reminder.due == policy.today.with_day(1)
+    }
   }
 
   // No lot goes past its longest gap unlisted.
@@ -137,79 +154,51 @@ pub fn remind(lot: Lot, policy: Policy) -> Reminder? {
     10 * sow <= lot.seeds_remaining
   }
 
-  // Every low lot is listed for regrowing, and is never called in for a test. It's due this month,
-  // or on its regrow date if that has passed.
-  claim if policy.min_seeds is some(count) and lot.seeds_remaining < count {
-    regrowing = eventual_regrowing(lot, policy)
-    result is some(reminder)
-      and reminder.task is :regrow_for_low_stock
-      and reminder.due == min(policy.today.with_day(1), regrowing.due)
+  // Every low lot is listed for regrowing, and is never called in for a test. No other is called
+  // low.
+  claim (policy.min_seeds is some(count) and lot.seeds_remaining < count)
+    == (result is some(reminder) and reminder.task is :regrow_for_low_stock)
+
+  // The rest give the date and the task in each case. A low lot is due this month, or on its regrow
+  // date if that has passed.
+  claim if is_low(lot, policy) and regrow_date(lot, policy.threshold) is some(regrow) {
+    result?.due == min(policy.today.with_day(1), regrow.month)
   }
 
-  // No other lot is called low.
-  claim if result is some(reminder) and reminder.task is :regrow_for_low_stock {
-    policy.min_seeds is some(count) and lot.seeds_remaining < count
+  claim if not is_low(lot, policy) and policy.retest is none {
+    is_listed_by_regrow_date(result, lot, policy)
   }
 
-  // A tested lot that's already due keeps its row, if it can spare a test.
-  claim if not lot.tests.is_empty()
-      and not is_low(lot, policy)
-      and lot.seeds_remaining >= 200
-      and flag(lot, policy) is some(flagged) {
-    identical(result, some(flagged))
+  claim if not is_low(lot, policy) and policy.retest is not none and lot.tests.is_empty() {
+    result is some(reminder) and is_test_of(reminder.task, lot)
   }
 
-  // One that can't is due on the earlier of its regrow date and its test's, and on a tie the regrow
-  // date counts.
-  claim every test in lot.tests {
-    if policy.retest is some(years)
-        and is_latest(test, lot)
-        and not is_low(lot, policy)
-        and lot.seeds_remaining < 200 {
-      regrowing = eventual_regrowing(lot, policy)
-      month = test_month(test.date, regrowing.due, years)
-      if month >= month_number(regrowing.due) {
-        identical(result, flag(lot, policy))
-      } else if result is some(reminder) {
-        month_number(reminder.due) == month and reminder.task is :regrow_instead_of_test
-      } else {
-        month > month_number(policy.horizon_end)
-      }
+  // A tested lot that can spare a test gets one, unless it's already due. One that can't is due on
+  // the earlier of its regrow date and its test's, and on a tie the regrow date counts.
+  claim if not is_low(lot, policy)
+      and policy.retest is some(years)
+      and regrow_date(lot, policy.threshold) is some(regrow) {
+    month = test_month(regrow.latest.date, regrow.month, years)
+    keeps_its_row = if lot.seeds_remaining >= 200 {
+      is_due(lot, policy)
+    } else {
+      month_number(regrow.month) <= month
+    }
+
+    if keeps_its_row {
+      is_listed_by_regrow_date(result, lot, policy)
+    } else {
+      is_listed_by_test_month(result, lot, month, policy)
     }
   }
 
-  // A tested lot that isn't due is listed just when the schedule puts its test within the horizon.
-  claim every test in lot.tests {
-    if policy.retest is some(years)
-        and is_latest(test, lot)
-        and not is_low(lot, policy)
-        and flag(lot, policy) is none {
-      regrowing = eventual_regrowing(lot, policy)
-      month = test_month(test.date, regrowing.due, years)
-      if month <= month_number(policy.horizon_end) {
-        result is some(reminder)
-          and month_number(reminder.due) == month
-          and is_test_of(reminder.task, lot)
-      } else {
-        result is none
-      }
-    }
+  regrow = regrow_date(lot, policy.threshold)
+  (due, task) = match regrow {
+    some(found) => try tested_task(lot, found, policy)
+    none => (policy.this_month(), untested_task(lot, policy))
   }
 
-  claim if policy.retest is not none and lot.tests.is_empty() and not is_low(lot, policy) {
-    result is some(reminder)
-      and reminder.due == policy.today.with_day(1)
-      and is_test_of(reminder.task, lot)
-  }
-
-  if is_low(lot, policy) { return low_stock_regrowing(lot, policy) }
-
-  longest_gap = policy.retest else return flag(lot, policy)
-  if not lot.tests.is_empty() and flag(lot, policy) is some(flagged) {
-    return limit_by_test_date(flagged, longest_gap)
-  }
-
-  next_test(lot, policy, longest_gap)
+  Reminder { lot, due, task, regrow_date: regrow }
 }
 
 // A minimum of seeds changes nothing for a lot that has that many.
@@ -248,9 +237,8 @@ pub proof fn earlier_tests_never_delay(lot: Lot, policy: Policy) {
   }
 
   alone = without_history(lot)
-  flagging.latest_tests_stand_alone(lot, alone, policy.threshold)
-  flagging.earlier_tests_never_delay(lot, policy)
-  flagging.earlier_tests_never_delay(lot, Policy { ..policy, horizon_end: end_of_calendar })
+  latest_tests_stand_alone(lot, alone, policy.threshold)
+  latest_tests_cap_the_month(lot, policy.threshold)
   if not lot.tests.is_empty() { earlier_regrowing_is_listed_no_later(lot, alone, policy) }
 }
 
@@ -264,15 +252,10 @@ pub proof fn tests_before_the_best_never_delay(lot: Lot, recent: Lot, policy: Po
   }
 
   if best_date(lot.tests) is some(best) {
-    flagging.later_tests_end_alike(lot, recent, best, policy.threshold)
+    later_tests_end_alike(lot, recent, best, policy.threshold)
   }
 
-  flagging.tests_before_the_best_never_delay(lot, recent, policy)
-  flagging.tests_before_the_best_never_delay(lot, recent, Policy {
-    ..policy,
-    horizon_end: end_of_calendar,
-  })
-
+  tests_since_best_cap_the_month(lot, recent, policy.threshold)
   earlier_regrowing_is_listed_no_later(lot, recent, policy)
 }
 

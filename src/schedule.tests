@@ -1,8 +1,48 @@
-import ./flagging { RegrowDate }
 import ./lots { Test }
 import ./probit { Sample }
-import ./samples { barley, cold, date, tested, usual_policy }
+import ./samples { barley, cold, date, day, tested, usual_policy }
 import ./storage { Conditions }
+
+fn due(take tests: List<Test>, horizon_end: Str = "2029-01-07") -> Date? {
+  remind(barley(tests), Policy { ..usual_policy, horizon_end: date(horizon_end) })?.due
+}
+
+// The crossing is 12.168 years later, on 2032-03-17.
+test "a lot is flagged once the horizon reaches its month" {
+  expect due([tested("2020-01-15", 95)], "2032-02-29") is none
+  expect due([tested("2020-01-15", 95)], "2032-03-01") == date("2032-03-01")
+}
+
+test "a failed latest test flags a lot that the fit would leave for years" {
+  var tests = ["2000-01-01", "2010-01-01", "2020-01-01"].map(on => tested(on, 97))
+  for edit test in tests { test = Test { ..test, sown: 10_000, germinated: 9700 } }
+  tests.insert(0, tested("2026-06-15", 84))
+  expect project(barley(tests), 85).crossing > day("2100-01-01")
+  expect due(tests) == date("2026-06-01")
+}
+
+test "one failed replicate on the latest date is enough" {
+  failed = tested("2026-06-15", 84)
+  passed = tested("2026-06-15", 100)
+  expect due([failed, passed]) == date("2026-06-01")
+  expect due([passed, failed]) == date("2026-06-01")
+}
+
+test "a failed test that a later one overturned doesn't flag the lot" {
+  expect due([tested("2026-06-15", 98), tested("2026-01-15", 60)]) is none
+}
+
+test "a test exactly at the threshold isn't below it, but is the crossing" {
+  expect not is_below(tested("2026-06-01", 85), 85)
+  expect due([tested("2026-06-01", 85)]) == date("2026-06-01")
+}
+
+// 80% is 0.8416 probits, which is 3.896 years of the default slope below 85%.
+test "a crossing before the failed test is the date" {
+  expect due([tested("2026-06-15", 80)]) == date("2022-07-01")
+}
+
+test "a lot that was never tested is due now" { expect due([]) == date("2027-01-01") }
 
 fn next_after(latest: Str, regrow_date: Str, longest_gap: GapYears = 10) -> Date? {
   next_test_date(date(latest), date(regrow_date), longest_gap)
@@ -192,9 +232,11 @@ test "tests from before its best date never keep a lot that passes from being li
 
     // The horizon ends just as the lot would be listed without its earlier tests.
     policy = Policy { today, horizon_end: today, threshold, retest }
-    limit = eventual_regrowing(since, policy).due
-    expect flag(lot, Policy { ..policy, horizon_end: max(today, limit) }) is not none
+    limit = regrow_date(since, threshold)?.month else panic("it has tests")
+    expect remind(lot, Policy { today, horizon_end: max(today, limit), threshold }) is not none
     if remind(since, policy) is not none { expect remind(lot, policy) is not none }
-    if from_best.size >= 3 { expect eventual_regrowing(lot, policy).due <= limit }
+    if from_best.size >= 3 {
+      expect regrow_date(lot, threshold) is some(regrow) and regrow.month <= limit
+    }
   }
 }

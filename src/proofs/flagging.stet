@@ -12,14 +12,6 @@ pub proof fn latest_tests_stand_alone(lot: Lot, alone: Lot, threshold: Threshold
   prove every test in alone.tests { is_latest(test, alone) }
 }
 
-proof fn months_keep_their_order(a: Date, b: Date) {
-  require a.day == 1, b.day == 1
-
-  claim if a.day_number() < day_after_month(b) { a <= b }
-  claim if day_after_month(b) > last_day { a <= b }
-  claim b.day_number() >= first_day
-}
-
 pub proof fn later_tests_end_alike(lot: Lot, recent: Lot, from: Date, threshold: Threshold) {
   require identical(recent.tests, lot.tests.filter(test => test.date >= from))
   require any test in lot.tests { test.date == from }
