@@ -3,13 +3,13 @@ part proofs/letter
 
 import unicode
 import ./best_date { since_best }
-import ./flagging { has_poor_record, is_cut_short, is_earlier_since_best }
 import ./latest_tests { has_failed_latest_test, is_below }
 import ./lots { Lot }
 import ./messages { Message }
 import ./months { is_by_month_of }
 import ./policy { Policy }
-import ./projection { has_three_dates, project }
+import ./projection { follow_own_line, has_three_dates }
+import ./regrow_date { has_poor_record, is_cut_short, is_earlier_since_best }
 import ./schedule { Reminder, is_low, min_gap_months, remind }
 
 // A mark beside a lot, which is explained below the table. They're in order of urgency.
@@ -78,16 +78,16 @@ pub proof fn marks_follow_the_rules(lot: Lot, policy: Policy) {
     is_projected = not lot.tests.is_empty() and not is_poor
     marks.has(:poor_record) == is_poor
       and marks.has(:no_decline)
-        == (is_projected and project(counted, policy.threshold).basis == :no_decline)
+        == (is_projected and follow_own_line(counted, policy.threshold).basis == :no_decline)
       and marks.has(:slow_fit)
         == (is_projected
-          and project(counted, policy.threshold).basis == :fitted
+          and follow_own_line(counted, policy.threshold).basis == :fitted
           and is_cut_short(counted, policy.threshold))
   }
 
   // A curator can take a regrow date with no mark to come from the lot's own fit.
   claim if remind(lot, policy) is some(reminder) and notes(reminder, policy).is_empty() {
-    own = project(lot, policy.threshold)
+    own = follow_own_line(lot, policy.threshold)
     own.basis == :fitted
       and reminder.regrow_date is some(regrow)
       and is_by_month_of(own.crossing, regrow.month)

@@ -319,8 +319,8 @@ fn decline(pooled: [Observation], species: Species) -> Decline {
   Decline { ..default_decline(pooled, species, :no_decline), fitted_level }
 }
 
-// Follows the lot's own line, however slowly it falls. `flagging.forecast` puts a limit on that.
-pub fn project(lot: Lot, threshold: Threshold) -> Projection {
+// Follows the lot's own line, however slowly it falls. src/regrow_date.stet puts limits on that.
+pub fn follow_own_line(lot: Lot, threshold: Threshold) -> Projection {
   require not lot.tests.is_empty()
 
   claim result.basis is :fitted | :too_few_tests | :no_decline

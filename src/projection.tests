@@ -17,17 +17,17 @@ fn exact(on: Str, level: F64, conditions: Conditions = cold) -> Test {
 
 test "a straight decline is followed to the threshold" {
   tests = [exact("2008-01-01", 1.0), exact("2000-01-01", 2.0), exact("2004-01-01", 1.5)]
-  projection = project(barley(tests), 50)
+  projection = follow_own_line(barley(tests), 50)
   expect projection.basis == :fitted
   expect years_after("2000-01-01", projection).is_near(16.0, 0.001)
 }
 
 test "a move to damp storage speeds up the decline from then on" {
   tests = [exact("2000-01-01", 2.0), exact("2004-01-01", 1.95), exact("2008-01-01", 0.35, damp)]
-  expect years_after("2008-01-01", project(barley(tests), 50)).is_near(0.875, 0.001)
+  expect years_after("2008-01-01", follow_own_line(barley(tests), 50)).is_near(0.875, 0.001)
 
   // 84% is 0.9945 probits, which was passed between the last two tests.
-  expect years_after("2004-01-01", project(barley(tests), 84)).is_near(2.3889, 0.001)
+  expect years_after("2004-01-01", follow_own_line(barley(tests), 84)).is_near(2.3889, 0.001)
 }
 
 // 95% is 1.6449 probits and 85% is 1.0364, so at 0.05 a year the fall takes 12.168 years.
@@ -36,20 +36,20 @@ test "with too few tests, the default slope runs from the latest" {
   one: List<Test> = [tested("2020-01-01", 95)]
   replicates: List<Test> = [tested("2020-01-01", 93), earlier, tested("2020-01-01", 97)]
   tests = each(one, one + [earlier], replicates)
-  projection = project(barley(tests), 85)
+  projection = follow_own_line(barley(tests), 85)
   expect projection.basis == :too_few_tests
   expect years_after("2020-01-01", projection).is_near(12.168, 0.001)
 }
 
 test "the default slope is scaled by the harshest of the latest conditions" {
   lot = barley([tested("2020-01-01", 95), tested("2020-01-01", 95, damp)])
-  expect years_after("2020-01-01", project(lot, 85)).is_near(12.168 / 32.0, 0.001)
+  expect years_after("2020-01-01", follow_own_line(lot, 85)).is_near(12.168 / 32.0, 0.001)
 }
 
 test "level or rising tests use the default slope" {
   earlier = each(95, 90, 0)
   tests = [tested("2000-01-01", earlier), tested("2010-01-01", 95), tested("2020-01-01", 95)]
-  projection = project(barley(tests), 85)
+  projection = follow_own_line(barley(tests), 85)
   expect projection.basis == :no_decline
   expect years_after("2020-01-01", projection).is_near(12.168, 0.001)
 }
@@ -57,7 +57,7 @@ test "level or rising tests use the default slope" {
 // 99.5% is 2.5758 probits.
 test "a lot that has always germinated in full still gets a date" {
   tests = ["2000-01-01", "2010-01-01", "2020-01-01"].map(on => tested(on, 100))
-  expect years_after("2020-01-01", project(barley(tests), 85)).is_near(30.788, 0.001)
+  expect years_after("2020-01-01", follow_own_line(barley(tests), 85)).is_near(30.788, 0.001)
 }
 
 // Returns a lot with these counts of germinated and sown seeds, from 2000 on and a decade apart.
@@ -72,19 +72,19 @@ fn counted(counts: [(Germinated, Sown)]) -> Lot {
 
 test "sowing fewer seeds doesn't turn full germination into a decline" {
   earlier: (Germinated, Sown) = each((101, 101), (400, 400))
-  projection = project(counted([earlier, (100, 100), (100, 100)]), 85)
+  projection = follow_own_line(counted([earlier, (100, 100), (100, 100)]), 85)
   expect projection.basis == :no_decline
   expect years_after("2020-01-01", projection).is_near(30.788, 0.001)
 }
 
-expect project(counted([(99, 100), (25, 25), (49, 49)]), 85).basis == :no_decline
-expect project(counted([(1, 1), (1, 1), (0, 1)]), 85).basis == :fitted
+expect follow_own_line(counted([(99, 100), (25, 25), (49, 49)]), 85).basis == :no_decline
+expect follow_own_line(counted([(1, 1), (1, 1), (0, 1)]), 85).basis == :fitted
 
 test "a fall from 100% isn't hidden by small early tests" {
-  expect project(counted([(25, 25), (25, 25), (197, 200)]), 85).basis == :fitted
+  expect follow_own_line(counted([(25, 25), (25, 25), (197, 200)]), 85).basis == :fitted
 
   // It lost 6 points in a decade, and has 9 left.
-  projection = project(counted([(10, 10), (10, 10), (376, 400)]), 85)
+  projection = follow_own_line(counted([(10, 10), (10, 10), (376, 400)]), 85)
   expect 0.0 < years_after("2020-01-01", projection) < 15.0
 }
 
@@ -108,16 +108,16 @@ test "a lot is fitted if its results only fall, and isn't if they never do, what
   drawn: Results,
 ) {
   rising = drawn.map(((result, sown)) => result.of_seeds(sown)).sorted_by(share_of)
-  expect project(counted(rising), 85).basis == :no_decline
+  expect follow_own_line(counted(rising), 85).basis == :no_decline
 
   is_level = share_of(rising[0]) == share_of(rising[rising.size - 1])
-  expect (project(counted(rising.reversed()), 85).basis == :fitted) == not is_level
+  expect (follow_own_line(counted(rising.reversed()), 85).basis == :fitted) == not is_level
 }
 
 test "the smallest default slope doesn't round to nothing" {
   var lot = barley([tested("2020-01-01", 85)])
   lot.species.default_slope = 5e-324
-  expect years_after("2020-01-01", project(lot, 85)) == 0.0
+  expect years_after("2020-01-01", follow_own_line(lot, 85)) == 0.0
 }
 
 test "any history has a crossing, whatever the order of its rows" (
@@ -127,16 +127,16 @@ test "any history has a crossing, whatever the order of its rows" (
   threshold: Threshold,
 ) {
   lot = Lot { ..barley([first] + rest), species }
-  projection = project(lot, threshold)
+  projection = follow_own_line(lot, threshold)
   expect not projection.crossing.is_nan()
-  expect project(Lot { ..lot, tests: lot.tests.reversed() }, threshold) == projection
+  expect follow_own_line(Lot { ..lot, tests: lot.tests.reversed() }, threshold) == projection
 
   dates = Set.of(lot.tests.map(test => test.date))
   expect (projection.basis == :too_few_tests) == (dates.size < 3)
 }
 
 // Returns the probits that the lot loses at its default slope from one day to a later one. It walks
-// the rows, and shares only the equation for storage with `project`.
+// the rows, and shares only the equation for storage with `follow_own_line`.
 fn default_loss(lot: Lot, from: F64, to: F64) -> F64 {
   days = Set.of(lot.tests.map(test => test.date.day_number())).keys().sorted()
   var years = 0.0
@@ -171,7 +171,7 @@ test "a default slope meets the threshold at the crossing, however the storage c
   threshold: Threshold,
 ) {
   lot = Lot { ..barley([first] + rest), species }
-  projection = project(lot, threshold)
+  projection = follow_own_line(lot, threshold)
   if projection.basis == :fitted { return }
 
   // A crossing outside the calendar only has to be on the right side of it.
@@ -191,7 +191,7 @@ test "a spell of extreme storage in the past doesn't blur the crossing" {
   var lot =
     barley([tested("2000-01-01", 95), tested("2010-01-01", 95, soaked), tested("2020-01-01", 95)])
   lot.species.cw = 10.0
-  expect years_after("2020-01-01", project(lot, 85)).is_near(12.168, 0.001)
+  expect years_after("2020-01-01", follow_own_line(lot, 85)).is_near(12.168, 0.001)
 }
 
 // The 100% long before and the 0% long after fit the other tests' line, so they shouldn't move it.
@@ -207,7 +207,8 @@ test "extreme storage before or after a decline doesn't move its fitted crossing
   after = [tested("2200-01-01", 0, harsh)]
   var lot = barley(each(before, plain + after, before + after))
   lot.species.cw = 10.0
-  expect project(lot, 85).crossing.is_near(project(barley(plain), 85).crossing, 0.001)
+  expect follow_own_line(lot, 85).crossing
+    .is_near(follow_own_line(barley(plain), 85).crossing, 0.001)
 }
 
 test "storage that was briefly far damper leaves the default slope's crossing exact" {
@@ -220,7 +221,7 @@ test "storage that was briefly far damper leaves the default slope's crossing ex
     ((on, conditions)) => Test { date: date(on), sown: 1, germinated: 0, conditions }
   )
   lot = Lot { ..barley(tests), species }
-  expect default_level(lot, project(lot, 6).crossing).is_near(probit.of_share(0.06), 1e-9)
+  expect default_level(lot, follow_own_line(lot, 6).crossing).is_near(probit.of_share(0.06), 1e-9)
 }
 
 // The claim about the crossing would say little if real lots were outside its ranges.

@@ -3,14 +3,14 @@ part proofs/schedule
 
 import time { Date }
 import ./best_date { best_date, since_best }
-import ./flagging {
-  RegrowDate, is_projected_again, later_tests_end_alike, latest_tests_cap_the_month,
-  latest_tests_stand_alone, regrow_date, tests_since_best_cap_the_month,
-}
 import ./latest_tests { has_failed_latest_test, is_below, is_latest, without_history }
 import ./lots { Lot }
 import ./policy { GapYears, Policy }
-import ./projection { project }
+import ./projection { follow_own_line }
+import ./regrow_date {
+  RegrowDate, is_projected_again, later_tests_end_alike, latest_tests_cap_the_month,
+  latest_tests_stand_alone, regrow_date, tests_since_best_cap_the_month,
+}
 
 pub const min_gap_months = 12
 const min_sown = 20
@@ -36,7 +36,7 @@ pub spec fn is_due(lot: Lot, policy: Policy) -> Bool {
 pub spec fn needs_regrowing(lot: Lot, policy: Policy) -> Bool {
   lot.tests.is_empty()
     or has_failed_latest_test(lot, policy.threshold)
-    or project(lot, policy.threshold).crossing <= F64(policy.horizon_end.day_number())
+    or follow_own_line(lot, policy.threshold).crossing <= F64(policy.horizon_end.day_number())
 }
 
 spec fn month_number(date: Date) -> Int { 12 * date.year + date.month }
@@ -264,7 +264,8 @@ pub proof fn tests_before_the_best_never_delay(lot: Lot, recent: Lot, policy: Po
 pub proof fn fit_below_threshold_is_listed(lot: Lot, policy: Policy) {
   require not lot.tests.is_empty(), every test in lot.tests { test.date <= policy.horizon_end }
 
-  claim if project(lot, policy.threshold).is_fit_below and remind(lot, policy) returns found {
+  claim if follow_own_line(lot, policy.threshold).is_fit_below
+      and remind(lot, policy) returns found {
     found is some(reminder) and not reminder.is_for_test()
   }
 }

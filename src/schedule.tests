@@ -17,7 +17,7 @@ test "a failed latest test flags a lot that the fit would leave for years" {
   var tests = ["2000-01-01", "2010-01-01", "2020-01-01"].map(on => tested(on, 97))
   for edit test in tests { test = Test { ..test, sown: 10_000, germinated: 9700 } }
   tests.insert(0, tested("2026-06-15", 84))
-  expect project(barley(tests), 85).crossing > day("2100-01-01")
+  expect follow_own_line(barley(tests), 85).crossing > day("2100-01-01")
   expect due(tests) == date("2026-06-01")
 }
 

@@ -1,5 +1,5 @@
 // Lemmas for the claims that a lot's latest tests limit its date.
-part of flagging
+part of regrow_date
 
 pub proof fn latest_tests_stand_alone(lot: Lot, alone: Lot, threshold: Threshold) {
   require identical(alone, Lot { ..lot, tests: lot.tests.filter(test => is_latest(test, lot)) })

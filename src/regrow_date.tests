@@ -17,17 +17,17 @@ test "on an exact tie the fit counts" {
     tested("{2025 - gap}-03-10", 50),
     tested("2025-03-10", threshold),
   ])
-  expect forecast(lot, threshold).basis == :fitted
+  expect limit_by_latest_tests(lot, threshold).basis == :fitted
 }
 
 // 86% is 0.0438859513 probits above 85%, so this slope crosses `shift` days after the fit does.
 test "the crossings are compared before they're rounded" {
   var lot = barley([tested("2005-03-10", 98), tested("2015-03-10", 94), tested("2025-03-10", 86)])
-  fitted = project(lot, 85).crossing
+  fitted = follow_own_line(lot, 85).crossing
   (shift, basis) = each((-0.01, Basis.slow_fit), (0.01, Basis.fitted))
   lot.species.default_slope = 0.0438859513 * 365.25 / (fitted + shift - day("2025-03-10"))
-  expect forecast(lot, 85).basis == basis
-  expect forecast(lot, 85).crossing.is_near(min(fitted, fitted + shift), 0.001)
+  expect limit_by_latest_tests(lot, 85).basis == basis
+  expect limit_by_latest_tests(lot, 85).crossing.is_near(min(fitted, fitted + shift), 0.001)
 }
 
 expect is_earlier(day("2030-03-01") - 1e-9, day("2030-03-01"))

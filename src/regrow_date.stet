@@ -1,5 +1,11 @@
-// Finds the month by which a lot has to be regrown.
-part proofs/flagging
+// Finds the month by which a lot has to be regrown. That starts from the day on which the lot's own
+// line crosses the threshold. Then each of these takes the answer of the one before, and adds a
+// rule that can only bring it forward:
+//
+// 1. `limit_by_latest_tests`: no later than the tests of its latest date would cross by themselves.
+// 2. `limit_by_shortfall`: a month, and no later than its latest date's if it fell short then.
+// 3. `limit_by_tests_since_best`: no later than it would be without the tests before its best date.
+part proofs/regrow_date
 
 import time { Date }
 import ./best_date { best_date, best_date_stays_the_best, since_best }
@@ -8,7 +14,7 @@ import ./latest_tests {
 }
 import ./lots { Lot, Test, Threshold }
 import ./months { day_of, first_day, is_by_month_of, month_of }
-import ./projection { Basis, Projection, has_three_dates, is_enough_for_a_fit, project }
+import ./projection { Basis, Projection, follow_own_line, has_three_dates, is_enough_for_a_fit }
 
 // The month by which a tested lot has to be regrown, whatever the horizon, and what that rests on.
 pub data RegrowDate {
@@ -33,20 +39,20 @@ fn is_earlier(crossing: F64, other: F64) -> Bool {
 pub spec fn is_cut_short(lot: Lot, threshold: Threshold) -> Bool {
   not has_failed_latest_test(lot, threshold)
     and is_earlier(
-      project(without_history(lot), threshold).crossing,
-      project(lot, threshold).crossing,
+      follow_own_line(without_history(lot), threshold).crossing,
+      follow_own_line(lot, threshold).crossing,
     )
 }
 
 // Returns the crossing that counts. A fit that barely falls, or harsh storage in the past, can put
 // a lot's own crossing off by centuries, so it gets no longer than its latest tests alone would.
-fn forecast(lot: Lot, threshold: Threshold) -> Projection {
+fn limit_by_latest_tests(lot: Lot, threshold: Threshold) -> Projection {
   require not lot.tests.is_empty()
 
   claim {
-    own = project(lot, threshold)
+    own = follow_own_line(lot, threshold)
     if is_cut_short(lot, threshold) {
-      identical(result.crossing, project(without_history(lot), threshold).crossing)
+      identical(result.crossing, follow_own_line(without_history(lot), threshold).crossing)
         and result.is_fit_below == own.is_fit_below
         and result.basis == if own.basis == :fitted { :slow_fit } else { own.basis }
     } else {
@@ -54,12 +60,12 @@ fn forecast(lot: Lot, threshold: Threshold) -> Projection {
     }
   }
 
-  own = project(lot, threshold)
+  own = follow_own_line(lot, threshold)
   alone = without_history(lot)
   proof latest_tests_stand_alone(lot, alone, threshold)
   if alone.tests.any(test => is_below(test, threshold)) { return own }
 
-  limit = project(alone, threshold).crossing
+  limit = follow_own_line(alone, threshold).crossing
   if is_earlier(limit, own.crossing) {
     basis = if own.basis == :fitted { :slow_fit } else { own.basis }
     Projection { ..own, crossing: limit, basis }
@@ -72,21 +78,22 @@ fn forecast(lot: Lot, threshold: Threshold) -> Projection {
 // pass and the crossing that counts is in a later month.
 pub spec fn has_poor_record(lot: Lot, threshold: Threshold) -> Bool {
   not has_failed_latest_test(lot, threshold)
-    and project(lot, threshold).is_fit_below
+    and follow_own_line(lot, threshold).is_fit_below
     and every test in lot.tests {
-      not is_by_month_of(forecast(lot, threshold).crossing, test.date)
+      not is_by_month_of(limit_by_latest_tests(lot, threshold).crossing, test.date)
     }
 }
 
-// Returns the month that all of the lot's tests give it.
-pub fn outlook(lot: Lot, threshold: Threshold) -> RegrowDate {
+// Rounds the crossing that counts down to its month. A lot whose latest test or whose fit is below
+// the threshold on its latest date has already fallen short, so it gets no later than that month.
+fn limit_by_shortfall(lot: Lot, threshold: Threshold) -> RegrowDate {
   require not lot.tests.is_empty()
 
   claim result.month.day == 1 and identical(some(result.latest), latest_test(lot.tests))
 
   // The month is no later than that of the crossing that counts.
   claim {
-    crossing = forecast(lot, threshold).crossing
+    crossing = limit_by_latest_tests(lot, threshold).crossing
     if crossing < F64(first_day) {
       result.month.day_number() == first_day
     } else {
@@ -97,16 +104,17 @@ pub fn outlook(lot: Lot, threshold: Threshold) -> RegrowDate {
   // Nor than that of the latest test, if that failed or the fit is below the threshold by then.
   // Nothing else brings it forward.
   claim {
-    is_short = has_failed_latest_test(lot, threshold) or project(lot, threshold).is_fit_below
+    is_short =
+      has_failed_latest_test(lot, threshold) or follow_own_line(lot, threshold).is_fit_below
     every date: Date {
       (result.month <= date)
-        == (is_by_month_of(forecast(lot, threshold).crossing, date)
+        == (is_by_month_of(limit_by_latest_tests(lot, threshold).crossing, date)
           or is_short and every test in lot.tests { test.date.with_day(1) <= date })
     }
   }
 
   claim {
-    own = project(lot, threshold).basis
+    own = follow_own_line(lot, threshold).basis
     is_slow = own == :fitted and is_cut_short(lot, threshold)
     result.basis
       == if has_poor_record(lot, threshold) {
@@ -120,12 +128,12 @@ pub fn outlook(lot: Lot, threshold: Threshold) -> RegrowDate {
 
   // A month that's put down to the fit, and to no failed test, is the fit's own.
   claim if result.basis == :fitted and not has_failed_latest_test(lot, threshold) {
-    is_by_month_of(project(lot, threshold).crossing, result.month)
+    is_by_month_of(follow_own_line(lot, threshold).crossing, result.month)
   }
 
   latest = latest_test(lot.tests) else panic("the lot has a test")
   proof worst_test_decides(lot, latest, threshold)
-  projection = forecast(lot, threshold)
+  projection = limit_by_latest_tests(lot, threshold)
   month = month_of(day_of(projection.crossing))
   tested = latest.date.with_day(1)
 
@@ -149,17 +157,19 @@ pub spec fn is_projected_again(lot: Lot, threshold: Threshold) -> Bool {
 
 pub spec fn is_earlier_since_best(lot: Lot, threshold: Threshold) -> Bool {
   is_projected_again(lot, threshold)
-    and outlook(since_best(lot), threshold).month < outlook(lot, threshold).month
+    and limit_by_shortfall(since_best(lot), threshold).month
+      < limit_by_shortfall(lot, threshold).month
 }
 
-// Returns the lot's own outlook, or that of its tests since the best, if that's earlier.
-fn earlier_outlook(lot: Lot, threshold: Threshold) -> RegrowDate {
+// Returns the date that all of the lot's tests give it, or that of its tests since the best, if
+// that's earlier.
+fn limit_by_tests_since_best(lot: Lot, threshold: Threshold) -> RegrowDate {
   require not lot.tests.is_empty()
 
   claim {
-    own = outlook(lot, threshold)
+    own = limit_by_shortfall(lot, threshold)
     if is_earlier_since_best(lot, threshold) {
-      again = outlook(since_best(lot), threshold)
+      again = limit_by_shortfall(since_best(lot), threshold)
       identical(result, RegrowDate { ..again, latest: own.latest, is_since_best: true })
     } else {
       identical(result, own) and not result.is_since_best
@@ -168,7 +178,7 @@ fn earlier_outlook(lot: Lot, threshold: Threshold) -> RegrowDate {
 
   claim (result.basis == :too_few_tests) == not has_three_dates(lot.tests)
 
-  own = outlook(lot, threshold)
+  own = limit_by_shortfall(lot, threshold)
   if is_below(own.latest, threshold) { return own }
 
   // Most lots are at their best when they're first tested, and needn't be fitted twice.
@@ -179,7 +189,7 @@ fn earlier_outlook(lot: Lot, threshold: Threshold) -> RegrowDate {
   if not is_enough_for_a_fit(recent.tests) { return own }
 
   proof later_tests_end_alike(lot, recent, best_date(lot.tests) else own.latest.date, threshold)
-  again = outlook(recent, threshold)
+  again = limit_by_shortfall(recent, threshold)
   if again.month >= own.month { return own }
   RegrowDate { ..again, latest: own.latest, is_since_best: true }
 }
@@ -189,12 +199,12 @@ pub fn regrow_date(lot: Lot, threshold: Threshold) -> RegrowDate? {
   claim if lot.tests.is_empty() {
     result is none
   } else {
-    identical(result, some(earlier_outlook(lot, threshold)))
+    identical(result, some(limit_by_tests_since_best(lot, threshold)))
   }
 
   // Nobody is told that a lot will last longer than its fit says.
   claim if result is some(regrow) {
-    crossing = project(lot, threshold).crossing
+    crossing = follow_own_line(lot, threshold).crossing
     crossing < F64(first_day) or F64(regrow.month.day_number()) <= crossing
   }
 
@@ -214,7 +224,7 @@ pub fn regrow_date(lot: Lot, threshold: Threshold) -> RegrowDate? {
 
   if lot.tests.is_empty() { return none }
 
-  regrow = earlier_outlook(lot, threshold)
+  regrow = limit_by_tests_since_best(lot, threshold)
   proof worst_test_decides(lot, regrow.latest, threshold)
   regrow
 }
@@ -231,13 +241,13 @@ pub proof fn latest_tests_cap_the_month(lot: Lot, threshold: Threshold) {
   alone = without_history(lot)
   latest_tests_stand_alone(lot, alone, threshold)
   if regrow_date(lot, threshold) is some(own) and regrow_date(alone, threshold) is some(limit) {
-    crossing = project(alone, threshold).crossing
-    prove identical(forecast(alone, threshold), project(alone, threshold))
-    prove limit.basis == :too_few_tests and not project(alone, threshold).is_fit_below
-    prove limit.month == outlook(alone, threshold).month
+    crossing = follow_own_line(alone, threshold).crossing
+    prove identical(limit_by_latest_tests(alone, threshold), follow_own_line(alone, threshold))
+    prove limit.basis == :too_few_tests and not follow_own_line(alone, threshold).is_fit_below
+    prove limit.month == limit_by_shortfall(alone, threshold).month
     prove is_by_month_of(crossing, limit.month)
-    prove is_by_month_of(forecast(lot, threshold).crossing, limit.month)
-    prove outlook(lot, threshold).month <= limit.month
+    prove is_by_month_of(limit_by_latest_tests(lot, threshold).crossing, limit.month)
+    prove limit_by_shortfall(lot, threshold).month <= limit.month
   }
 }
 
