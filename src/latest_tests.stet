@@ -1,4 +1,6 @@
 // Finds the tests of a lot's latest date, and whether they pass.
+part proofs/latest_tests
+
 import ./lots { Lot, Test, Threshold }
 
 pub fn is_below(test: Test, threshold: Threshold) -> Bool {
@@ -23,26 +25,6 @@ pub fn latest_test(tests: [Test]) -> Test? {
 fn supersedes(test: Test, other: Test) -> Bool {
   if test.date != other.date { return test.date > other.date }
   test.germinated * other.sown < other.germinated * test.sown
-}
-
-proof fn better_test_passes(test: Test, worst: Test, threshold: Threshold) {
-  claim if test.date == worst.date and not supersedes(test, worst) and is_below(test, threshold) {
-    is_below(worst, threshold)
-  }
-}
-
-// The test that `latest_test` returns fails if any of its date does.
-pub proof fn worst_test_decides(lot: Lot, worst: Test, threshold: Threshold) {
-  require lot.tests.has(worst), every test in lot.tests { not supersedes(test, worst) }
-
-  claim is_latest(worst, lot)
-  claim is_below(worst, threshold) == has_failed_latest_test(lot, threshold)
-
-  prove every test in lot.tests {
-    if test.date == worst.date and is_below(test, threshold) { is_below(worst, threshold) }
-  } by {
-    better_test_passes(test, worst, threshold)
-  }
 }
 
 pub spec fn is_latest(test: Test, lot: Lot) -> Bool {

@@ -10,7 +10,8 @@ part proofs/regrow_date
 import time { Date }
 import ./best_date { best_date, best_date_stays_the_best, since_best }
 import ./latest_tests {
-  has_failed_latest_test, is_below, is_latest, latest_test, without_history, worst_test_decides,
+  has_failed_latest_test, is_below, is_latest, latest_test, latest_tests_stand_alone,
+  without_history, worst_test_decides,
 }
 import ./lots { Lot, Test, Threshold }
 import ./months { day_of, first_day, is_by_month_of, month_of }
@@ -227,43 +228,4 @@ pub fn regrow_date(lot: Lot, threshold: Threshold) -> RegrowDate? {
   regrow = limit_by_tests_since_best(lot, threshold)
   proof worst_test_decides(lot, regrow.latest, threshold)
   regrow
-}
-
-// A lot that passes has no later a regrow date than its latest tests alone would give it.
-pub proof fn latest_tests_cap_the_month(lot: Lot, threshold: Threshold) {
-  require not has_failed_latest_test(lot, threshold)
-
-  claim if regrow_date(lot, threshold) is some(own)
-      and regrow_date(without_history(lot), threshold) is some(limit) {
-    own.month <= limit.month
-  }
-
-  alone = without_history(lot)
-  latest_tests_stand_alone(lot, alone, threshold)
-  if regrow_date(lot, threshold) is some(own) and regrow_date(alone, threshold) is some(limit) {
-    crossing = follow_own_line(alone, threshold).crossing
-    prove identical(limit_by_latest_tests(alone, threshold), follow_own_line(alone, threshold))
-    prove limit.basis == :too_few_tests and not follow_own_line(alone, threshold).is_fit_below
-    prove limit.month == limit_by_shortfall(alone, threshold).month
-    prove is_by_month_of(crossing, limit.month)
-    prove is_by_month_of(limit_by_latest_tests(lot, threshold).crossing, limit.month)
-    prove limit_by_shortfall(lot, threshold).month <= limit.month
-  }
-}
-
-// Nor than its tests since the best would, if they're enough for a fit.
-pub proof fn tests_since_best_cap_the_month(lot: Lot, recent: Lot, threshold: Threshold) {
-  require identical(recent, since_best(lot)), is_projected_again(lot, threshold)
-
-  claim if regrow_date(lot, threshold) is some(own)
-      and regrow_date(recent, threshold) is some(limit) {
-    own.month <= limit.month
-  }
-
-  if best_date(lot.tests) is some(best) {
-    later_tests_end_alike(lot, recent, best, threshold)
-    best_date_stays_the_best(lot.tests, recent.tests, best)
-    filter_all(recent.tests, test => test.date >= best)
-    prove identical(since_best(recent), recent)
-  }
 }
