@@ -12,49 +12,57 @@ import ./projection { follow_own_line, has_three_dates }
 import ./regrow_date { has_poor_record, is_cut_short, is_earlier_since_best }
 import ./schedule { Reminder, is_low, min_gap_months, remind }
 
-// A mark beside a lot, which is explained below the table. They're in order of urgency.
-table Note        | label: Str                      | meaning: Str {
-  low_stock       | "low stock"                     | "its seed count is under"
-  below_threshold | "below threshold"               | "the latest test fell short."
-  never_tested    | "never tested"                  | "there's nothing to project from."
-  too_few_seeds   | "too few seeds to test"         | "it's due when its test would have been."
-  too_few_tests   | "default slope (too few tests)" | "projected at the species' usual decline."
-  no_decline      | "default slope (no decline)"    | "its tests are level or rising."
-  slow_fit        | "default slope (slow fit)"      | "its own tests would give it longer."
-  poor_record     | "poor record"                   | "its tests together still fall short."
-  since_best      | "since best test"               | "its earlier tests are left out."
+// A mark beside a lot, which is explained below the tables. A row and the explanations both give
+// them in this order, which is that of urgency.
+table Note        | label: Str {
+  low_stock       | "low stock"
+  below_threshold | "below threshold"
+  never_tested    | "never tested"
+  too_few_seeds   | "too few seeds to test"
+  too_few_tests   | "default slope (too few tests)"
+  no_decline      | "default slope (no decline)"
+  slow_fit        | "default slope (slow fit)"
+  poor_record     | "poor record"
+  since_best      | "since best test"
 }
 
+fn Note.meaning(self, policy: Policy) -> Text {
+  match self {
+    :low_stock => {
+      count = policy.min_seeds else panic("no lot is low without a count")
+      "its seed count is under {count.with_commas()}."
+    }
+    :below_threshold => "the latest test fell short."
+    :never_tested => "there's nothing to project from."
+    :too_few_seeds => "it's due when its test would have been."
+    :too_few_tests => "projected at the species' usual decline."
+    :no_decline => "its tests are level or rising."
+    :slow_fit => "its own tests would give it longer."
+    :poor_record => "its tests together still fall short."
+    :since_best => "its earlier tests are left out."
+  }
+}
+
+fn Note.applies_to(self, reminder: Reminder, policy: Policy) -> Bool {
+  regrow = reminder.regrow_date
+  match self {
+    :low_stock => reminder.task is :regrow_for_low_stock
+    :below_threshold => regrow?.latest is some(latest) and is_below(latest, policy.threshold)
+    :never_tested => regrow is none
+    :too_few_seeds => reminder.task is :regrow_instead_of_test
+    :too_few_tests => regrow?.basis is some(:too_few_tests)
+    :no_decline => regrow?.basis is some(:no_decline)
+    :slow_fit => regrow?.basis is some(:slow_fit)
+    :poor_record => regrow?.basis is some(:poor_record)
+    :since_best => regrow?.is_since_best == true
+  }
+}
+
+// `marks_follow_the_rules` says which these are for any lot.
 fn notes(reminder: Reminder, policy: Policy) -> List<Note> {
-  claim result.has(:low_stock) == (reminder.task is :regrow_for_low_stock)
-    and result.has(:too_few_seeds) == (reminder.task is :regrow_instead_of_test)
-    and result.has(:never_tested) == (reminder.regrow_date is none)
-    and result.has(:below_threshold)
-      == (reminder.regrow_date?.latest is some(latest) and is_below(latest, policy.threshold))
-    and result.has(:too_few_tests) == (reminder.regrow_date?.basis is some(:too_few_tests))
-    and result.has(:no_decline) == (reminder.regrow_date?.basis is some(:no_decline))
-    and result.has(:slow_fit) == (reminder.regrow_date?.basis is some(:slow_fit))
-    and result.has(:poor_record) == (reminder.regrow_date?.basis is some(:poor_record))
-    and result.has(:since_best) == (reminder.regrow_date?.is_since_best == true)
+  claim every note: Note { result.has(note) == note.applies_to(reminder, policy) }
 
-  var found: List<Note> = match reminder.regrow_date?.latest {
-    none => [:never_tested]
-    some(latest) => if is_below(latest, policy.threshold) { [:below_threshold] } else { [] }
-  }
-
-  if reminder.task is :regrow_for_low_stock { found.insert(0, :low_stock) }
-  if reminder.task is :regrow_instead_of_test { found.push(:too_few_seeds) }
-  regrow = reminder.regrow_date else return found
-  match regrow.basis {
-    :fitted => {}
-    :too_few_tests => found.push(:too_few_tests)
-    :no_decline => found.push(:no_decline)
-    :slow_fit => found.push(:slow_fit)
-    :poor_record => found.push(:poor_record)
-  }
-
-  if regrow.is_since_best { found.push(:since_best) }
-  found
+  Note.all.filter(note => note.applies_to(reminder, policy))
 }
 
 fn row(reminder: Reminder, policy: Policy) -> List<Text> {
@@ -151,19 +159,12 @@ fn retest_table(message: Message, policy: Policy) -> Text {
   unicode.format_table(rows, [:left, :left, :left, :left, :right, :right])
 }
 
-// Returns the note's meaning, which for low stock ends with the count that was asked for.
-fn explain(note: Note, policy: Policy) -> Text {
-  if note != :low_stock { return note.meaning }
-  count = policy.min_seeds else panic("no lot is low without a count")
-  "{note.meaning} {count.with_commas()}."
-}
-
 // Explains the notes that the message uses.
 fn legend(message: Message, policy: Policy) -> Text {
   var text = ""
   for note in Note.all {
-    if message.reminders.any(reminder => notes(reminder, policy).has(note)) {
-      text.add("* {note.label}: {explain(note, policy)}\n")
+    if message.reminders.any(reminder => note.applies_to(reminder, policy)) {
+      text.add("* {note.label}: {note.meaning(policy)}\n")
     }
   }
 
