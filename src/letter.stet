@@ -1,7 +1,7 @@
 // The words of a curator's message.
 part proofs/letter
 
-import unicode
+import unicode { Align }
 import ./best_date { since_best }
 import ./latest_tests { has_failed_latest_test, is_below }
 import ./lots { Lot }
@@ -65,98 +65,113 @@ fn notes(reminder: Reminder, policy: Policy) -> List<Note> {
   Note.all.filter(note => note.applies_to(reminder, policy))
 }
 
-fn row(reminder: Reminder, policy: Policy) -> List<Text> {
-  claim result.size == 7
-    and result[0] == "{reminder.due}"
-    and result[1] == reminder.lot.id
-    and result[4] == reminder.lot.seeds_remaining.with_commas()
-  claim every note in notes(reminder, policy) { result[6].contains(note.label) } by {
+table Column  | heading: Str  | align: Align {
+  due         | "Due"         | :left
+  test_due    | "Test due"    | :left
+  lot         | "Lot"         | :left
+  accession   | "Accession"   | :left
+  species     | "Species"     | :left
+  seeds_left  | "Seeds left"  | :right
+  sow         | "Sow"         | :right
+  latest_test | "Latest test" | :left
+  regrow      | "Regrow"      | :left
+  notes       | "Notes"       | :left
+}
+
+fn Column.cell(self, reminder: Reminder, policy: Policy) -> Text {
+  claim if self is :due | :test_due { result == "{reminder.due}" }
+  claim if self is :lot { result == reminder.lot.id }
+  claim if self is :seeds_left { result == reminder.lot.seeds_remaining.with_commas() }
+  claim if self is :sow and reminder.task is :retest(seeds) { result == "{seeds}" }
+  claim if self is :regrow and reminder.regrow_date is some(regrow) { result == "{regrow.month}" }
+  claim every note in notes(reminder, policy) {
+    if self is :notes { result.contains(note.label) }
+  } by {
     join_has_each_part(notes(reminder, policy).map(each => each.label.bytes), ", ", note.label)
   }
 
-  lot = reminder.lot
-  latest_test = match reminder.regrow_date?.latest {
-    none => "-"
-    some(test) => "{test.date} {test.germinated}/{test.sown}"
+  match self {
+    :due | :test_due => "{reminder.due}"
+    :lot => reminder.lot.id
+    :accession => reminder.lot.accession
+    :species => reminder.lot.species.name
+    :seeds_left => reminder.lot.seeds_remaining.with_commas()
+    :sow => if reminder.task is :retest(sow) {
+      "{sow}"
+    } else {
+      panic("the reminder is for a test")
+    }
+    :latest_test => match reminder.regrow_date?.latest {
+      some(test) => "{test.date} {test.germinated}/{test.sown}"
+      none => "-"
+    }
+    :regrow => if reminder.regrow_date is some(regrow) { "{regrow.month}" } else { "-" }
+    :notes => notes(reminder, policy).map(note => note.label).join(", ")
+  }
+}
+
+// A message has a table for each of these that it has lots for.
+table Section | due_for: Str {
+  to_regrow   | "regrowing"
+  to_test     | "a germination test"
+}
+
+fn Section.lists(self, reminder: Reminder) -> Bool {
+  if reminder.is_for_test() { self is :to_test } else { self is :to_regrow }
+}
+
+fn Section.columns(self) -> List<Column> {
+  claim result.has(:lot) and result.has(:seeds_left) and result.has(:notes)
+  claim match self {
+    :to_regrow => result.has(:due)
+    :to_test => result.has(:test_due) and result.has(:sow) and result.has(:regrow)
   }
 
-  [
-    "{reminder.due}",
-    lot.id,
-    lot.accession,
-    lot.species.name,
-    lot.seeds_remaining.with_commas(),
-    latest_test,
-    notes(reminder, policy).map(note => note.label).join(", "),
-  ]
+  match self {
+    :to_regrow => [:due, :lot, :accession, :species, :seeds_left, :latest_test, :notes]
+    :to_test => [
+      :test_due,
+      :lot,
+      :accession,
+      :species,
+      :seeds_left,
+      :sow,
+      :latest_test,
+      :regrow,
+      :notes,
+    ]
+  }
 }
 
-// Returns the lot's row as it would be for regrowing, with the two columns that a test adds.
-fn retest_row(reminder: Reminder, policy: Policy) -> List<Text> {
-  claim result.size == 9
-    and result[0] == "{reminder.due}"
-    and result[1] == reminder.lot.id
-    and result[4] == reminder.lot.seeds_remaining.with_commas()
-  claim if reminder.task is :retest(seeds) { result[5] == "{seeds}" }
-  claim if reminder.regrow_date is some(regrow) { result[7] == "{regrow.month}" }
-  claim every note in notes(reminder, policy) { result[8].contains(note.label) }
+fn row(reminder: Reminder, columns: [Column], policy: Policy) -> List<Text> {
+  claim result.size == columns.size
+    and every at, column in columns { result[at] == column.cell(reminder, policy) }
 
-  :retest(sow) = reminder.task else panic("the reminder is for a test")
-  var cells = row(reminder, policy)
-  cells.insert(5, "{sow}")
-  cells.insert(7, if reminder.regrow_date is some(regrow) { "{regrow.month}" } else { "-" })
-  cells
+  columns.map(column => column.cell(reminder, policy))
 }
 
-fn regrow_table(message: Message, policy: Policy) -> Text {
-  // Below the header there's a row for every lot to regrow, in order, and no other.
+fn lots_table(section: Section, message: Message, policy: Policy) -> Text {
+  // Below the header there's a row for every lot of this section, in order, and no other.
   claim any unicode.format_table(rows, _) returned text {
-    reminders = message.reminders.filter(each => not each.is_for_test())
-    result == text
-      and rows.size == 1 + reminders.size
-      and every at, reminder in reminders { rows[1 + at] == row(reminder, policy) }
+    reminders = message.reminders.filter(each => each.is_for_test() == (section == :to_test))
+    result == text and rows.size == 1 + reminders.size and every at, reminder in reminders {
+      rows[1 + at] == row(reminder, section.columns(), policy)
+    }
   }
 
-  var rows: List<List<Text>> = [
-    ["Due", "Lot", "Accession", "Species", "Seeds left", "Latest test", "Notes"],
-  ]
+  columns = section.columns()
+  var rows: List<List<Text>> = [columns.map(column => "{column.heading}")]
   for at, reminder in message.reminders {
     invariant rows.size >= 1
-      and rows[1..] == message.reminders[..at]
-        .filter(each => not each.is_for_test())
-        .map(each => row(each, policy))
+      and rows[1..]
+        == message.reminders[..at]
+          .filter(each => each.is_for_test() == (section == :to_test))
+          .map(each => row(each, columns, policy))
 
-    if not reminder.is_for_test() { rows.push(row(reminder, policy)) }
+    if section.lists(reminder) { rows.push(row(reminder, columns, policy)) }
   }
 
-  unicode.format_table(rows, [:left, :left, :left, :left, :right])
-}
-
-fn retest_table(message: Message, policy: Policy) -> Text {
-  // Below the header there's a row for every lot to test, in order, and no other.
-  claim any unicode.format_table(rows, _) returned text {
-    reminders = message.reminders.filter(each => each.is_for_test())
-    result == text
-      and rows.size == 1 + reminders.size
-      and every at, reminder in reminders { rows[1 + at] == retest_row(reminder, policy) }
-  }
-
-  var rows: List<List<Text>> = [
-    [
-      "Test due", "Lot", "Accession", "Species", "Seeds left", "Sow", "Latest test", "Regrow",
-      "Notes",
-    ],
-  ]
-  for at, reminder in message.reminders {
-    invariant rows.size >= 1
-      and rows[1..] == message.reminders[..at]
-        .filter(each => each.is_for_test())
-        .map(each => retest_row(each, policy))
-
-    if reminder.is_for_test() { rows.push(retest_row(reminder, policy)) }
-  }
-
-  unicode.format_table(rows, [:left, :left, :left, :left, :right, :right])
+  unicode.format_table(rows, columns.map(column => column.align))
 }
 
 // Explains the notes that the message uses.
@@ -182,30 +197,25 @@ pub fn subject(message: Message, policy: Policy) -> Text {
   "Seed regeneration: {counts.join(" and ")} by {policy.horizon_end}"
 }
 
-fn section(due_for: Str, lots_table: Str, policy: Policy) -> Text {
+fn section_text(section: Section, message: Message, policy: Policy) -> Text {
   """
-    As of {policy.today}, these lots of yours are due for {due_for} by {policy.horizon_end}.
+    As of {policy.today}, these lots of yours are due for {section.due_for} by {policy.horizon_end}.
 
-    {lots_table}
+    {lots_table(section, message, policy)}
 
     """
 }
 
 pub fn body(message: Message, policy: Policy) -> Text {
-  claim if message.regrow_count() > 0 { result.contains(regrow_table(message, policy)) }
-  claim if message.test_count() > 0 { result.contains(retest_table(message, policy)) }
+  claim if message.regrow_count() > 0 { result.contains(lots_table(:to_regrow, message, policy)) }
+  claim if message.test_count() > 0 { result.contains(lots_table(:to_test, message, policy)) }
 
   var text = ""
-  if message.regrow_count() > 0 {
-    text.add(section("regrowing", regrow_table(message, policy), policy))
-  }
+  if message.regrow_count() > 0 { text.add(section_text(:to_regrow, message, policy)) }
+  if message.test_count() > 0 { text.add(section_text(:to_test, message, policy)) }
 
-  if message.test_count() > 0 {
-    text.add(section("a germination test", retest_table(message, policy), policy))
-  }
-
-  prove if message.regrow_count() > 0 { text.contains(regrow_table(message, policy)) }
-  prove if message.test_count() > 0 { text.contains(retest_table(message, policy)) }
+  prove if message.regrow_count() > 0 { text.contains(lots_table(:to_regrow, message, policy)) }
+  prove if message.test_count() > 0 { text.contains(lots_table(:to_test, message, policy)) }
 
   text.add("A lot is due from the month in which its germination is projected below ")
   text.add("{policy.threshold}%.\n")
