@@ -1,16 +1,12 @@
-// Reads the species, lots and tests from CSV. A file with any bad row is refused, since skipping
-// the row could hide a lot's decline.
+// Builds the bank from its files of species, lots and tests.
 import csv
 import smtp
 import time { Date }
 import unicode
+import ./csv_file { BadFile, BadRow, each_row }
 import ./lots { Germinated, Lot, ProbitsPerYear, Sown, Species, Test }
+import ./overlap { RowCounts, RowKey, count_row }
 import ./storage { Celsius, Conditions, MoistureConstant, MoisturePercent }
-
-// Everything that's wrong with a file.
-pub data BadFile { problems: List<Text> }
-
-data BadRow { reason: Text }
 
 type Name = Text where not it.is_blank(), "can't be blank"
 
@@ -35,8 +31,9 @@ data TestRow {
   moisture: MoisturePercent,
 }
 
-// What rows that are alike have in common. A float can't be in a key, so these are its bits.
-data RowKey { lot: Text, date: Date, sown: Int, germinated: Int, temperature: u64, moisture: u64 }
+SpeciesRow is csv.Csv
+LotRow is csv.Csv
+TestRow is csv.Csv
 
 fn TestRow.key(self) -> RowKey {
   RowKey {
@@ -47,89 +44,6 @@ fn TestRow.key(self) -> RowKey {
     temperature: (@temperature + 0.0).bits(),  // The sum turns -0 into 0.
     moisture: @moisture.bits(),
   }
-}
-
-type RowCounts = Map<RowKey, Size>
-
-// Counts a row of a file, and returns whether it's another test. Rows that are alike are replicates
-// within a file, but in another file they're the same tests again.
-fn count_row(key: RowKey, edit in_file: RowCounts, edit most_in_a_file: RowCounts) -> Bool {
-  claim {
-    copies = (old in_file.get(key) else 0) + 1
-    most = old most_in_a_file.get(key) else 0
-    result == (copies > most)
-      and in_file.get(key) == copies
-      and most_in_a_file.get(key) == max(copies, most)
-  }
-
-  claim every other: RowKey {
-    other == key
-      or in_file.get(other) == old in_file.get(other)
-        and most_in_a_file.get(other) == old most_in_a_file.get(other)
-  }
-
-  edit copies = in_file.get_or_insert(key, 0)
-  edit most = most_in_a_file.get_or_insert(key, 0)
-  copies += 1
-  if copies <= most { return false }
-  most = copies
-  true
-}
-
-SpeciesRow is csv.Csv
-LotRow is csv.Csv
-TestRow is csv.Csv
-
-const optional_columns: [Str] = ["cw"]
-
-fn open<Row: csv.Csv>(text: Str) -> csv.Reader {
-  var reader = csv.named_reader(text, ',')
-  reader.rename_columns(name => name.trim().lower_ascii())
-  missing = csv.column_names<Row>()
-    .filter(name => not reader.names.has(name) and not optional_columns.has(name))
-  if not missing.is_empty() {
-    fail BadFile { problems: missing.map(name => "there's no column named {name}") }
-  }
-
-  reader
-}
-
-fn add_row<Row: csv.Csv + Owned>(reader: csv.Reader, add: fn(Row) fails BadRow) {
-  add(reader.decode<Row>(csv.RecordOptions { allow_missing: optional_columns, trim_cells: true }))
-}
-
-spec fn no_row_failed() -> Bool {
-  csv.Reader.next never failed and csv.Reader.decode never failed and add_row never failed
-}
-
-// Passes each row to `add`, carries on past bad ones, and then fails if there were any.
-fn each_row<Row: csv.Csv + Owned>(text: Str, add: fn(Row) fails BadRow) {
-  claim if succeeds { no_row_failed() } except [add]
-
-  var problems = List<Text>()
-  {
-    var reader = open<Row>(text)
-    while reader.next() {
-      invariant if problems.is_empty() { no_row_failed() }
-
-      // The callers' claims need these, about the functions that they pass as `add`.
-      invariant if problems.is_empty() { Inventory.add_species never failed }
-      invariant if problems.is_empty() { Inventory.add_lot never failed }
-      invariant if problems.is_empty() { Inventory.add_test never failed }
-
-      if reader.row.all(cell => cell.is_blank()) { continue }
-      add_row<Row>(reader, add) catch e {
-        problems.push(match e {
-          csv.RecordError(cell) => "line {cell.line}: {cell.column} {cell.message}"
-          BadRow(row) => "line {reader.line}: {row.reason}"
-        })
-      }
-    }
-  } catch csv.ParseError(e) {
-    problems.push("line {e.line}: {e.kind.message()}")
-  }
-
-  if not problems.is_empty() { fail BadFile { problems } }
 }
 
 // Species are keyed by `unicode.name_key`, and lots by their ids.
@@ -150,14 +64,18 @@ pub fn Inventory.all_lots(self) -> List<Lot> {
 }
 
 pub fn Inventory.read_species(edit self, text: Str) {
+  // The first claim takes the proof of the others through the loop in `each_row`.
+  claim Inventory.add_species never failed or csv_file.add_row failed _
   claim if succeeds { each_row returned _ }
   claim if succeeds { Inventory.add_species never failed }
 
-  each_row<SpeciesRow>(text, row => @add_species(row))
+  each_row<SpeciesRow>(text, row => @add_species(row), optional_columns: ["cw"])
 }
 
 // Call this after `read_species`.
 pub fn Inventory.read_lots(edit self, text: Str) {
+  // The first claim takes the proof of the others through the loop in `each_row`.
+  claim Inventory.add_lot never failed or csv_file.add_row failed _
   claim if succeeds { each_row returned _ }
   claim if succeeds { Inventory.add_lot never failed }
 
@@ -169,6 +87,8 @@ pub fn Inventory.read_lots(edit self, text: Str) {
 
 // Call this after `read_lots`, once for each file of tests.
 pub fn Inventory.read_tests(edit self, text: Str, today: Date) {
+  // The first claim takes the proof of the others through the loop in `each_row`.
+  claim Inventory.add_test never failed or csv_file.add_row failed _
   claim if succeeds { each_row returned _ }
   claim if succeeds { Inventory.add_test never failed }
   claim @lots.size == old @lots.size

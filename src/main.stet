@@ -5,8 +5,9 @@ import system
 import time { Date }
 import zone
 import server/mail
+import ./csv_file { BadFile }
 import ./delivery { Mailer, carries }
-import ./inventory { BadFile, Inventory }
+import ./inventory { Inventory }
 import ./letter
 import ./lots { Lot, Threshold }
 import ./messages { Message }
