@@ -92,6 +92,11 @@ proof fn earlier_regrowing_is_listed_no_later(lot: Lot, other: Lot, policy: Poli
       and regrow_date(lot, policy.threshold) is some(own)
       and regrow_date(other, policy.threshold) is some(later)
       and own.month <= later.month {
+    // The latest test of each is a latest one of `lot`.
+    prove is_latest(own.latest, lot) and lot.tests.has(own.latest)
+    prove is_latest(later.latest, other) and other.tests.has(later.latest)
+    prove is_latest(later.latest, lot) and lot.tests.has(later.latest)
+
     // Both tests are counted from the same date, so the earlier regrowing has the earlier test.
     prove own.latest.date == later.latest.date
     prove test_month(own.latest.date, own.month, years)
