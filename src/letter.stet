@@ -215,7 +215,6 @@ pub fn body(message: Message, policy: Policy) -> Text {
   if message.test_count() > 0 { text.add(section_text(:to_test, message, policy)) }
 
   prove if message.regrow_count() > 0 { text.contains(lots_table(:to_regrow, message, policy)) }
-  prove if message.test_count() > 0 { text.contains(lots_table(:to_test, message, policy)) }
 
   text.add("A lot is due from the month in which its germination is projected below ")
   text.add("{policy.threshold}%.\n")

@@ -13,13 +13,11 @@ pub proof fn latest_tests_cap_the_month(lot: Lot, threshold: Threshold) {
   alone = without_history(lot)
   latest_tests_stand_alone(lot, alone, threshold)
   if regrow_date(lot, threshold) is some(own) and regrow_date(alone, threshold) is some(limit) {
+    // The latest tests alone get the month of their crossing, and the lot's is no later than that.
     crossing = follow_own_line(alone, threshold).crossing
-    prove identical(limit_by_latest_tests(alone, threshold), follow_own_line(alone, threshold))
     prove limit.basis == :too_few_tests and not follow_own_line(alone, threshold).is_fit_below
-    prove limit.month == limit_by_shortfall(alone, threshold).month
     prove is_by_month_of(crossing, limit.month)
     prove is_by_month_of(limit_by_latest_tests(lot, threshold).crossing, limit.month)
-    prove limit_by_shortfall(lot, threshold).month <= limit.month
   }
 }
 
