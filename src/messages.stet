@@ -106,5 +106,10 @@ pub fn plan(lots: [Lot], policy: Policy) -> List<Message> {
     }
   }
 
-  share_out(lots.filter_map(lot => remind(lot, policy)))
+  reminders = lots.filter_map(lot => remind(lot, policy))
+
+  // A lot has one reminder at most, so sharing them out can't list it twice.
+  prove if lots.all_distinct(lot => lot.id) { reminders.all_distinct(each => each.lot.id) }
+
+  share_out(reminders)
 }
